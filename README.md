@@ -1,0 +1,3 @@
+# Pipes and Wires
+
+A TCP server on which a plumber and an electrician duel for the holes in one wall.
