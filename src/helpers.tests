@@ -1,4 +1,18 @@
 // Shorthand that the other tests share.
-import ./grid { Spot }
+import ./grid { Piece, Spot }
+import ./wall { Wall }
+import ./work { Trade }
 
 pub fn spot(name: Str) -> Spot { grid.parse_spot(name) else panic("not a spot") }
+
+// Reads a piece such as "J1-G1".
+pub fn piece(ends: Str) -> Piece { Piece { from: spot(ends[..2]), to: spot(ends[3..]) } }
+
+// A wall with a sink at F5, an outlet at N3 and two holes to a stud. The pipes are laid first.
+pub fn wall_with(pipes: Str = "", wires: Str = "") -> Wall {
+  fixtures = Map.of_pairs([(spot("F5"), Trade.plumber), (spot("N3"), Trade.electrician)])
+  var built = Wall([2, 2, 2, 2], fixtures)
+  for ends in pipes.words() { built = built.with_piece(:plumber, piece(ends)) }
+  for ends in wires.words() { built = built.with_piece(:electrician, piece(ends)) }
+  built
+}

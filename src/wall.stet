@@ -1,0 +1,96 @@
+// The wall that both players see, and the rules for laying a piece in it.
+import ./grid { Axis, Piece, Spot, Stud, stud_count }
+import ./work { Trade, Work }
+
+// Why a piece can't be laid.
+pub type Obstacle =
+  | detached
+  | occupied(from: Spot, to: Spot)
+  | rivals_fixture(Spot)
+  | along_stud(Spot)
+  | rivals_hole(Spot)
+  | stud_full(Stud)
+
+pub type Wall {
+  pub readonly allowances: [Size; stud_count],
+  pub readonly fixtures: Map<Spot, Trade>,  // the sinks and outlets
+  pub readonly work: Work,
+}
+  // No stud ever has more holes than its allowance.
+  claim every stud: Stud { @work.holes(stud) <= @allowances[stud] }
+
+pub fn Wall.new(allowances: [Size; stud_count], take fixtures: Map<Spot, Trade>) -> Wall {
+  Wall { allowances, fixtures, work: Work() }
+}
+
+// Whether the trade has its hub here, or one of its sinks or outlets.
+pub fn Wall.is_reserved_for(self, trade: Trade, spot: Spot) -> Bool {
+  spot == trade.hub or @fixtures.get(spot) == trade
+}
+
+pub fn Wall.holes_left(self, stud: Stud) -> Int { @allowances[stud] - @work.holes(stud) }
+
+// What stops the trade from running its work through this spot along the axis.
+fn Wall.obstacle_at(self, trade: Trade, spot: Spot, axis: Axis) -> Obstacle? {
+  if @is_reserved_for(trade.rival(), spot) { return :rivals_fixture(spot) }
+  if spot.stud() is not none {
+    if axis is :upright { return :along_stud(spot) }
+    if @work.has_work(trade.rival(), spot) { return :rivals_hole(spot) }
+  }
+
+  none
+}
+
+// What stops the trade from having its work between two spots that are side by side, apart from a
+// lack of holes. That depends on what else it has to drill, so it's left to the caller.
+pub fn Wall.obstacle_between(self, trade: Trade, from: Spot, to: Spot) -> Obstacle? {
+  if @work.laid_between(from, to) == trade.rival() { return :occupied(from, to) }
+  axis = from.axis_to(to)
+  @obstacle_at(trade, from, axis) else @obstacle_at(trade, to, axis)
+}
+
+// Whether a new piece can start here.
+fn Wall.is_attached(self, trade: Trade, spot: Spot) -> Bool {
+  spot == trade.hub or @work.has_work(trade, spot)
+}
+
+// Whether this wall is the earlier one, with or without more work in it.
+pub spec fn Wall.extends(self, earlier: Wall) -> Bool {
+  @allowances == earlier.allowances
+    and identical(@fixtures, earlier.fixtures)
+    and @work.includes(earlier.work)
+}
+
+fn Wall.lay_link(edit self, trade: Trade, from: Spot, to: Spot) fails Obstacle {
+  require from.is_beside(to), @is_attached(trade, from)
+  claim @extends(old self)
+  claim if succeeds { @is_attached(trade, to) }
+
+  if @work.laid_between(from, to) == trade { fail Obstacle.occupied(from, to) }
+  if @obstacle_between(trade, from, to) is some(obstacle) { fail obstacle }
+  if @work.stud_to_drill(to) is some(stud) and @holes_left(stud) == 0 {
+    fail Obstacle.stud_full(stud)
+  }
+
+  @work.add_link(trade, from, to)
+}
+
+// Returns the wall with the piece in it. Either end may be the one that touches the trade's work.
+pub fn Wall.with_piece(self, trade: Trade, piece: Piece) -> Wall fails Obstacle {
+  claim if succeeds { result.extends(self) }
+
+  var at = piece.from, end = piece.to
+  if not @is_attached(trade, at) { swap(edit at, edit end) }
+  if not @is_attached(trade, at) { fail Obstacle.detached }
+
+  var wall = self
+  while at != end {
+    invariant wall.extends(self)
+
+    next = at.step_toward(end)
+    wall.lay_link(trade, at, next)
+    at = next
+  }
+
+  wall
+}

@@ -1,0 +1,109 @@
+// The two trades, and the pipes and wires that they've laid. What may be laid is up to wall.stet.
+import ./grid { Axis, Spot, Stud, row_count }
+
+// A trade's `hub` is the spot that all of its work grows from.
+pub table Trade | material: Str | fixture_name: Str | hub_name: Str | hub: Spot {
+  plumber       | "pipe"        | "sink"            | "drain"       | Spot { column: 9, row: 0 }
+  electrician   | "wire"        | "outlet"          | "panel"       | Spot { column: 9, row: 6 }
+}
+
+pub table Trade.rival(self) -> Trade {
+  :plumber     => :electrician
+  :electrician => :plumber
+}
+
+// The stretch between two spots that are side by side. It's named by its midpoint, in half steps,
+// so it's the same from either end.
+data Link { x: Int, y: Int }
+
+fn link_between(a: Spot, b: Spot) -> Link { Link { x: a.column + b.column, y: a.row + b.row } }
+
+pub type Work { links: Map<Link, Trade> }
+
+pub fn Work.new() -> Work { Work { links: Map() } }
+
+// Whose work runs between two spots that are side by side.
+pub fn Work.laid_between(self, a: Spot, b: Spot) -> Trade? { @links.get(link_between(a, b)) }
+
+// Whether the trade's work leaves this spot along the axis, in either direction.
+pub fn Work.runs(self, trade: Trade, spot: Spot, axis: Axis) -> Bool {
+  Link { x, y } = link_between(spot, spot)
+  match axis {
+    :level => @links.get(Link { x: x - 1, y }) == trade or @links.get(Link { x: x + 1, y }) == trade
+    :upright =>
+      @links.get(Link { x, y: y - 1 }) == trade or @links.get(Link { x, y: y + 1 }) == trade
+  }
+}
+
+pub fn Work.has_work(self, trade: Trade, spot: Spot) -> Bool {
+  @runs(trade, spot, :level) or @runs(trade, spot, :upright)
+}
+
+pub fn Work.is_bare(self, spot: Spot) -> Bool {
+  not @has_work(:plumber, spot) and not @has_work(:electrician, spot)
+}
+
+// A hole is any spot in a stud that has a pipe or a wire in it.
+pub fn Work.is_drilled(self, stud: Stud, row: Int) -> Bool {
+  grid.spot_at(grid.stud_column(stud), row) is some(spot) and not @is_bare(spot)
+}
+
+pub fn Work.holes(self, stud: Stud) -> Int {
+  claim result == range_list(0, row_count).count(row => @is_drilled(stud, row))
+
+  var count = 0
+  for row in 0..row_count { count += Int(@is_drilled(stud, row)) }
+  count
+}
+
+// The stud that would get a new hole if something were laid to this spot.
+pub fn Work.stud_to_drill(self, spot: Spot) -> Stud? {
+  if @is_bare(spot) { spot.stud() } else { none }
+}
+
+pub spec fn Work.includes(self, earlier: Work) -> Bool {
+  every link, trade in earlier.links { @links.get(link) == trade }
+}
+
+pub fn Work.add_link(edit self, trade: Trade, from: Spot, to: Spot) {
+  require from.is_beside(to), @laid_between(from, to) is none
+  claim @includes(old self) and @laid_between(from, to) == trade
+  claim every owner: Trade, spot: Spot, axis: Axis {
+    @runs(owner, spot, axis)
+      == ((old self).runs(owner, spot, axis)
+        or (owner == trade and (spot == from or spot == to) and axis == from.axis_to(to)))
+  }
+
+  claim if (old self).stud_to_drill(from) is none {
+    every stud: Stud {
+      @holes(stud) == (old self).holes(stud) + Int((old self).stud_to_drill(to) == stud)
+    }
+  }
+
+  spec before = self
+  @links[link_between(from, to)] = trade
+  prove every stud: Stud {
+    if before.stud_to_drill(from) is none {
+      @holes(stud) == before.holes(stud) + Int(before.stud_to_drill(to) == stud)
+    }
+  } by {
+    one_spot_filled(before, self, to, stud)
+  }
+}
+
+proof fn one_spot_filled(before: Work, after: Work, filled: Spot, stud: Stud) {
+  require every spot: Spot {
+    if spot.stud() is not none {
+      after.is_bare(spot) == (before.is_bare(spot) and spot != filled)
+    }
+  }
+
+  claim after.holes(stud) == before.holes(stud) + Int(before.stud_to_drill(filled) == stud)
+
+  count_differs_at(
+    range_list(0, row_count),
+    filled.row,
+    row => before.is_drilled(stud, row),
+    row => after.is_drilled(stud, row),
+  )
+}
