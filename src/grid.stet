@@ -12,6 +12,11 @@ pub type Row = Int where 0 <= it < row_count  // Row 0 is on the floor.
 pub type Stud = Int where 0 <= it < stud_count
 pub type Axis = level | upright
 
+pub table Axis.across(self) -> Axis {
+  :level   => :upright
+  :upright => :level
+}
+
 pub data Spot { column: Column, row: Row }
 
 pub Spot is Shown {
@@ -45,6 +50,10 @@ pub fn Spot.distance_to(self, other: Spot) -> Int {
 }
 
 pub fn Spot.is_beside(self, other: Spot) -> Bool { @distance_to(other) == 1 }
+
+pub fn Spot.is_at_or_above(self, other: Spot) -> Bool {
+  @column == other.column and @row >= other.row
+}
 
 // The axis of a straight run to another spot.
 pub fn Spot.axis_to(self, other: Spot) -> Axis {

@@ -10,6 +10,8 @@ pub type Obstacle =
   | along_stud(Spot)
   | rivals_hole(Spot)
   | stud_full(Stud)
+  | under_joint(Spot)
+  | over_wire(Spot)
 
 pub type Wall {
   pub readonly allowances: [Size; stud_count],
@@ -18,6 +20,12 @@ pub type Wall {
 }
   // No stud ever has more holes than its allowance.
   claim every stud: Stud { @work.holes(stud) <= @allowances[stud] }
+  // No wire ever passes through a pipe joint, or beneath one.
+  claim every joint: Spot, wire: Spot {
+    if @work.is_joint(joint) and @work.has_work(:electrician, wire) {
+      wire.column != joint.column or wire.row > joint.row
+    }
+  }
 
 pub fn Wall.new(allowances: [Size; stud_count], take fixtures: Map<Spot, Trade>) -> Wall {
   Wall { allowances, fixtures, work: Work() }
@@ -38,7 +46,13 @@ fn Wall.obstacle_at(self, trade: Trade, spot: Spot, axis: Axis) -> Obstacle? {
     if @work.has_work(trade.rival(), spot) { return :rivals_hole(spot) }
   }
 
-  none
+  match trade {
+    :plumber => {
+      makes_joint = @work.runs(:plumber, spot, axis.across())
+      if makes_joint and @work.is_over_wire(spot) { :over_wire(spot) } else { none }
+    }
+    :electrician => if @work.is_under_joint(spot) { :under_joint(spot) } else { none }
+  }
 }
 
 // What stops the trade from having its work between two spots that are side by side, apart from a

@@ -1,4 +1,4 @@
-import ./helpers { spot, wall_with }
+import ./helpers { piece, spot, wall_with }
 
 const stud_h: Stud = 1
 
@@ -47,4 +47,29 @@ test "a hole in a full stud can still be finished" {
 test "a hole holds one trade, and nothing runs up a stud" {
   expect wall_with(pipes: "J1-H1 H1-H2") fails :along_stud(_)
   expect wall_with(pipes: "J1-H1", wires: "J7-G7 G7-G4 G4-G1 G1-H1") fails :rivals_hole(_)
+}
+
+test "a pipe has a joint where it turns or branches, and nowhere else" {
+  built = wall_with(pipes: "J1-J3 J3-J5 J5-K5 J2-I2")
+  expect built.work.is_joint(spot(each("J5", "J2")))
+  expect not built.work.is_joint(spot(each("J1", "J3", "K5", "I2")))
+}
+
+test "a wire may pass above a joint, but not through it or anywhere beneath it" {
+  pipes = "J1-J4 J4-K4 K4-K5"
+  expect wall_with(pipes, wires: "J7-J6 J6-L6").work.has_work(:electrician, spot("K6"))
+  expect wall_with(pipes, wires: "J7-M7 M7-M4 M4-K4") fails :under_joint(_)
+  expect wall_with(pipes, wires: "J7-M7 M7-M4 M4-M1 {each("M3-K3", "M1-K1")}") fails :under_joint(_)
+}
+
+test "a pipe may run straight above a wire, but not turn there" {
+  built = wall_with(pipes: "J1-J4 J4-K4", wires: "J7-M7 M7-M4 M4-M2 M2-K2")
+  expect built.with_piece(:plumber, piece(each("K4-K5", "K4-K3"))) fails :over_wire(_)
+  expect built.with_piece(:plumber, piece("J3-K3")).work.has_work(:plumber, spot("K3"))
+}
+
+test "a piece can't make a joint above a wire by running into another pipe" {
+  built = wall_with(pipes: "J1-J4 J4-J5 J5-K5 J1-K1", wires: "J7-M7 M7-M4 M4-K4")
+  longer = built.with_piece(:plumber, piece("K1-K3"))
+  expect longer.with_piece(:plumber, piece("K3-K5")) fails :over_wire(_)
 }

@@ -43,6 +43,43 @@ pub fn Work.is_bare(self, spot: Spot) -> Bool {
   not @has_work(:plumber, spot) and not @has_work(:electrician, spot)
 }
 
+// A joint is where a pipe turns or branches.
+pub fn Work.is_joint(self, spot: Spot) -> Bool {
+  @runs(:plumber, spot, :level) and @runs(:plumber, spot, :upright)
+}
+
+// Whether there's a joint at this spot or anywhere straight above it.
+pub fn Work.is_under_joint(self, spot: Spot) -> Bool {
+  claim result == any above: Spot { above.is_at_or_above(spot) and @is_joint(above) }
+
+  for row in spot.row..row_count {
+    invariant every above: Spot {
+      if above.is_at_or_above(spot) and above.row < row { not @is_joint(above) }
+    }
+
+    if @is_joint(Spot { ..spot, row }) { return true }
+  }
+
+  false
+}
+
+// Whether there's a wire at this spot or anywhere straight below it.
+pub fn Work.is_over_wire(self, spot: Spot) -> Bool {
+  claim result == any below: Spot {
+    spot.is_at_or_above(below) and @has_work(:electrician, below)
+  }
+
+  for row in 0..spot.row + 1 {
+    invariant every below: Spot {
+      if spot.is_at_or_above(below) and below.row < row { not @has_work(:electrician, below) }
+    }
+
+    if @has_work(:electrician, Spot { ..spot, row }) { return true }
+  }
+
+  false
+}
+
 // A hole is any spot in a stud that has a pipe or a wire in it.
 pub fn Work.is_drilled(self, stud: Stud, row: Int) -> Bool {
   grid.spot_at(grid.stud_column(stud), row) is some(spot) and not @is_bare(spot)
