@@ -45,6 +45,9 @@ pub fn Spot.stud(self) -> Stud? {
   if @column % stud_spacing == bay_width { @column / stud_spacing } else { none }
 }
 
+// Bays are numbered from the left, and a stud goes with the bay on its left.
+pub fn Spot.bay(self) -> Int { @column / stud_spacing }
+
 pub fn Spot.distance_to(self, other: Spot) -> Int {
   (@column - other.column).abs() + (@row - other.row).abs()
 }

@@ -1,4 +1,5 @@
 // Shorthand that the other tests share.
+import random
 import ./grid { Piece, Spot }
 import ./wall { Wall }
 import ./work { Trade }
@@ -15,4 +16,15 @@ pub fn wall_with(pipes: Str = "", wires: Str = "") -> Wall {
   for ends in pipes.words() { built = built.with_piece(:plumber, piece(ends)) }
   for ends in wires.words() { built = built.with_piece(:electrician, piece(ends)) }
   built
+}
+
+// A piece of any length, in any direction, at any place. Most such pieces are refused.
+pub fn random_piece(edit rng: random.Rng) -> Piece {
+  loop {
+    from = Spot { column: rng.below(grid.column_count), row: rng.below(grid.row_count) }
+    steps = rng.between(-grid.max_piece_length, grid.max_piece_length)
+    (across, up) = if rng.chance(0.5) { (steps, 0) } else { (0, steps) }
+    to = grid.spot_at(from.column + across, from.row + up) else continue
+    if to != from { return Piece { from, to } }
+  }
 }

@@ -26,6 +26,17 @@ pub type Wall {
       wire.column != joint.column or wire.row > joint.row
     }
   }
+  // Nobody's work touches their rival's fixtures, runs up a stud or shares a hole.
+  claim every trade: Trade, spot: Spot {
+    if @work.has_work(trade, spot) {
+      spot != trade.rival().hub and @fixtures.get(spot) != trade.rival()
+    }
+  }
+  claim every trade: Trade, spot: Spot {
+    if @work.has_work(trade, spot) and spot.stud() is not none {
+      not @work.runs(trade, spot, :upright) and not @work.has_work(trade.rival(), spot)
+    }
+  }
 
 pub fn Wall.new(allowances: [Size; stud_count], take fixtures: Map<Spot, Trade>) -> Wall {
   Wall { allowances, fixtures, work: Work() }
