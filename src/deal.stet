@@ -1,0 +1,47 @@
+// Sets up a game: the studs' allowances, where the fixtures are, and which of them are jobs.
+import random { Rng }
+import ./grid { Row, Spot }
+import ./job { Job }
+import ./wall { Wall }
+import ./work { Trade }
+
+pub data Deal { wall: Wall, jobs: List<Job> }
+
+// The hubs are in bay 2. Each trade gets one fixture for each bay that's listed, and only half of
+// them are jobs, so a rival has to guess which are worth blocking.
+table Reach | bays: [Int]  | job_count: Size {
+  near      | [1, 1, 3, 3] | 2
+  far       | [0, 4]       | 1
+}
+
+// Sinks tend to be above outlets, so that each trade is in the other's way.
+table fixture_rows(trade: Trade) -> (Row, Row) {
+  :plumber     => (3, 5)
+  :electrician => (1, 3)
+}
+
+pub fn from_seed(seed: Int) -> Deal {
+  var rng = random.new(seed), fixtures = Map<Spot, Trade>(), jobs = List<Job>()
+  for trade in Trade.all {
+    for reach in Reach.all {
+      spots = reach.bays.map(bay => place_fixture(edit fixtures, edit rng, trade, bay))
+      for fixture in rng.sample(spots, reach.job_count) { jobs.push(Job { trade, fixture }) }
+    }
+  }
+
+  // With only one hole in a stud, whoever moved first would get all that's behind it.
+  allowances: [Size; grid.stud_count] = [2, rng.between(2, 3), rng.between(2, 3), 2]
+  Deal { wall: Wall(allowances, fixtures), jobs }
+}
+
+fn place_fixture(edit fixtures: Map<Spot, Trade>, edit rng: Rng, trade: Trade, bay: Int) -> Spot {
+  (lowest, highest) = fixture_rows(trade)
+  loop {
+    column = bay * grid.stud_spacing + rng.below(grid.bay_width)
+    spot = Spot { column, row: rng.between(lowest, highest) }
+    if not fixtures.has(spot) {
+      fixtures[spot] = trade
+      return spot
+    }
+  }
+}
