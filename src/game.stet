@@ -1,0 +1,141 @@
+// One duel: whose turn it is, how the jobs stand, and who wins. The jobs are private to this
+// module, and only leave it in a player's View.
+import ./deal { Deal }
+import ./grid { Piece }
+import ./job { Job, Status }
+import ./path
+import ./route
+import ./wall { Obstacle, Wall }
+import ./work { Trade }
+
+pub type Move = lay(Piece) | pass | resign
+pub type Refusal = game_over | not_your_turn | blocked(Obstacle)
+pub type Ending = no_open_jobs | both_passed | resigned(Trade)
+
+pub data TrackedJob { job: Job, status: Status }
+
+pub type Game {
+  wall: Wall,
+  jobs: List<TrackedJob>,
+  turn: Trade = :plumber,
+  passes_in_a_row: Size = 0,
+  last_to_score: Trade? = none,
+  resigned: Trade? = none,
+}
+  // A job is done exactly when it's joined up, and lost exactly when this wall has no route for it.
+  claim every tracked in @jobs { tracked.is_true_of(@wall) }
+
+spec fn TrackedJob.is_true_of(self, wall: Wall) -> Bool {
+  (@status is :done) == path.is_joined(wall.work, @job.trade, @job.fixture)
+    and (@status is :lost) == not route.has_route(wall, @job.trade, @job.fixture)
+}
+
+fn track(jobs: [Job], wall: Wall) -> List<TrackedJob> {
+  claim result.size == jobs.size
+  claim every i, tracked in result { tracked.job == jobs[i] and tracked.is_true_of(wall) }
+
+  var all = List<TrackedJob>()
+  for each in jobs {
+    all.push(TrackedJob { job: each, status: each.status_on(wall) })
+  }
+
+  all
+}
+
+pub fn Game.new(dealt: Deal) -> Game {
+  Game { wall: dealt.wall, jobs: track(dealt.jobs, dealt.wall) }
+}
+
+fn score(jobs: [TrackedJob], trade: Trade) -> Int {
+  jobs.sum(each => if each.job.trade == trade and each.status is :done {
+    each.job.points()
+  } else {
+    0
+  })
+}
+
+pub fn Game.ending(self) -> Ending? {
+  if @resigned is some(trade) { return :resigned(trade) }
+  if @jobs.all(each => each.status is not :open) { return :no_open_jobs }
+  if @passes_in_a_row >= 2 { :both_passed } else { none }
+}
+
+// Who would win if the game ended now. A tie goes to whoever reached that score first, so there's
+// only a draw if nobody has scored.
+fn Game.leader(self) -> Trade? {
+  if @resigned is some(trade) { return trade.rival() }
+  lead = score(@jobs, :plumber) - score(@jobs, :electrician)
+  if lead > 0 { :plumber } else if lead < 0 { :electrician } else { @last_to_score?.rival() }
+}
+
+pub fn Game.play(edit self, trade: Trade, move: Move) fails Refusal {
+  // A move that's refused changes nothing.
+  claim if fails { identical(self, old self) }
+  claim if (old self).ending() is not none { fails }
+
+  // The players alternate, though either may resign at any time.
+  claim if succeeds and move is not :resign { old @turn == trade and @turn != trade }
+
+  // Nothing is ever taken out of the wall, and the jobs stay those that were dealt.
+  claim @wall.extends(old @wall)
+  claim @jobs.size == (old @jobs).size and every i, each in @jobs { each.job == (old @jobs)[i].job }
+
+  if @ending() is not none { fail Refusal.game_over }
+  if move is not :resign and trade != @turn { fail Refusal.not_your_turn }
+  match move {
+    :lay(piece) => {
+      wall = @wall.with_piece(trade, piece) catch obstacle { fail Refusal.blocked(obstacle) }
+      jobs = track(@jobs.map(each => each.job), wall)
+      if score(jobs, trade) > score(@jobs, trade) { @last_to_score = trade }
+      @wall = wall
+      @jobs = jobs
+      @passes_in_a_row = 0
+    }
+    :pass => @passes_in_a_row += 1
+    :resign => @resigned = trade
+  }
+
+  @turn = trade.rival()
+}
+
+// All that one player may know.
+pub data View {
+  viewer: Trade,
+  wall: Wall,
+  jobs: List<TrackedJob>,
+  turn: Trade,
+  ending: Ending?,
+  leader: Trade?,
+}
+
+pub fn View.score(self, trade: Trade) -> Int { score(@jobs, trade) }
+
+pub fn Game.view(self, viewer: Trade) -> View {
+  // Until the game ends, the only jobs of the rival's that show are finished ones.
+  claim @ending() is not none
+    or every shown in result.jobs { shown.job.trade == viewer or shown.status is :done }
+  claim every each in @jobs {
+    if each.job.trade == viewer { result.jobs.has(each) }
+  }
+
+  // What a player is told about a job is true of the wall that they see.
+  claim identical(result.wall, @wall) and every shown in result.jobs { shown.is_true_of(@wall) }
+
+  // Both players see the real scores, which count every job that's joined up, and nothing else.
+  claim every trade: Trade {
+    result.score(trade) == @jobs.sum(each => points_earned(each.job, trade, @wall))
+  }
+
+  ending = @ending()
+  jobs =
+    @jobs.filter(each => each.job.trade == viewer or each.status is :done or ending is not none)
+  View { viewer, wall: @wall, jobs, turn: @turn, ending, leader: @leader() }
+}
+
+spec fn points_earned(job: Job, trade: Trade, wall: Wall) -> Int {
+  if job.trade == trade and path.is_joined(wall.work, trade, job.fixture) {
+    job.points()
+  } else {
+    0
+  }
+}
