@@ -1,0 +1,107 @@
+// Puts a game into words. It only gets a player's View, so it can't give away a rival's job.
+import ./drawing
+import ./game { Ending, Move, Refusal, TrackedJob, View }
+import ./grid
+import ./wall { Obstacle }
+import ./work { Trade }
+
+const legend = "S sink  D drain  ══ pipe   O outlet  P panel  ── wire   : under a joint"
+
+pub fn opening(view: View) -> Text {
+  trade = view.viewer
+  screen(view, """
+    You are the {trade}. Join the {trade.fixture_name}s in [brackets] to the {trade.hub_name} at {trade.hub}.
+    To lay a piece, name its ends, as in "lay {trade.hub} G{trade.hub.row + 1}".
+
+    """)
+}
+
+pub fn after_move(mover: Trade, move: Move, before: View, after: View) -> Text {
+  name = subject(mover, after.viewer)
+  var news = match move {
+    :lay(piece) => "{name} laid {mover.material} from {piece.from} to {piece.to}.\n"
+    :pass => "{name} passed.\n"
+    :resign => ""  // The ending says so.
+  }
+
+  for shown in after.jobs {
+    if is_news(shown, before) { news.add(job_news(shown, after.viewer)) }
+  }
+
+  screen(after, news)
+}
+
+fn subject(trade: Trade, viewer: Trade) -> Text {
+  if trade == viewer { "You" } else { "The {trade}" }
+}
+
+// A rival's unfinished jobs come into view when the game ends, but that isn't the move's doing.
+fn is_news(shown: TrackedJob, before: View) -> Bool {
+  not before.jobs.has(shown) and (shown.job.trade == before.viewer or shown.status is :done)
+}
+
+fn job_news(shown: TrackedJob, viewer: Trade) -> Text {
+  name = subject(shown.job.trade, viewer)
+  fixture = "{shown.job.trade.fixture_name} at {shown.job.fixture}"
+  match shown.status {
+    :done => "{name} joined the {fixture}, for {shown.job.points()} points!\n"
+    :lost => "Your {fixture} is lost: no legal route remains.\n"
+    :open => ""
+  }
+}
+
+// The news goes under the wall, where it can't scroll out of sight.
+pub fn screen(view: View, news: Str = "") -> Text {
+  rival = view.viewer.rival()
+  var text = "\n{drawing.draw(view)}{legend}\n\n{news}"
+  text.add("Your jobs: {job_list(view, view.viewer)}.\n")
+  if view.ending is not none { text.add("The {rival}'s jobs: {job_list(view, rival)}.\n") }
+  text.add("Score: you {view.score(view.viewer)}, the {rival} {view.score(rival)}.\n")
+  text + match view.ending {
+    some(ending) => "Game over: {why_it_ended(ending)}.\n{verdict(view)}\n"
+    none => if view.turn == view.viewer { "Your turn.\n" } else { "Waiting for the {rival}.\n" }
+  }
+}
+
+fn job_list(view: View, owner: Trade) -> Text {
+  owned = view.jobs.filter(each => each.job.trade == owner)
+  owned.map(each => "{each.job.fixture} for {each.job.points()} ({each.status})").join(", ")
+}
+
+fn why_it_ended(ending: Ending) -> Text {
+  match ending {
+    :no_open_jobs => "every job is done or lost"
+    :both_passed => "both players passed"
+    :resigned(trade) => "the {trade} walked off the job"
+  }
+}
+
+fn verdict(view: View) -> Text {
+  winner = view.leader else return "It's a draw."
+  wins = if winner == view.viewer { "You win" } else { "The {winner} wins" }
+  is_tie =
+    view.score(:plumber) == view.score(:electrician) and view.ending is not some(:resigned(_))
+  if is_tie { "{wins}, as the first to that score." } else { "{wins}." }
+}
+
+pub fn refusal(trade: Trade, reason: Refusal) -> Text {
+  match reason {
+    :game_over => "the game is over"
+    :not_your_turn => "it's the {trade.rival()}'s turn"
+    :blocked(obstacle) => obstacle_text(trade, obstacle)
+  }
+}
+
+fn obstacle_text(trade: Trade, obstacle: Obstacle) -> Text {
+  match obstacle {
+    :detached =>
+      "one end has to be on your {trade.material}, or on the {trade.hub_name} at {trade.hub}"
+    :occupied(from, to) => "something already runs from {from} to {to}"
+    :rivals_fixture(spot) => "{spot} belongs to the {trade.rival()}"
+    :along_stud(spot) => "{spot} is in a stud, which can only be crossed sideways"
+    :rivals_hole(spot) => "the hole at {spot} is the {trade.rival()}'s"
+    :stud_full(stud) => "stud {grid.column_letter(grid.stud_column(stud))} can't bear another hole"
+    :under_joint(spot) => "a wire at {spot} would be beneath a pipe joint"
+    :over_wire(spot) => "a joint at {spot} would be above a wire"
+  }
+}

@@ -1,0 +1,66 @@
+import ./deal { Deal }
+import ./helpers { piece, spot, wall_with }
+import ./job { Job }
+
+// What the viewer reads under the wall, after the last of these pieces.
+fn last_report(viewer: Trade, pieces: Str) -> List<Text> {
+  jobs = wall_with().fixtures.map((fixture, trade) => Job { trade, fixture })
+  var duel = game.Game(Deal { wall: wall_with(), jobs }), text = opening(duel.view(viewer))
+  for word in pieces.words() {
+    before = duel.view(viewer)
+    move: Move = if word == "pass" { :pass } else { :lay(piece(word)) }
+    duel.play(before.turn, move)
+    text = after_move(before.turn, move, before, duel.view(viewer))
+  }
+
+  (text.cut_text("\n\n").1 else panic("no blank line")).lines().map(line => "{line}")
+}
+
+test "the opening says what to do" {
+  expect last_report(:electrician, "") == [
+    "You are the electrician. Join the outlets in [brackets] to the panel at J7.",
+    `To lay a piece, name its ends, as in "lay J7 G7".`,
+    "Your jobs: N3 for 2 (open).",
+    "Score: you 0, the plumber 0.",
+    "Waiting for the plumber.",
+  ]
+}
+
+test "only its owner hears that a job is lost, and only once" {
+  pieces = "pass J7-G7 pass G7-G6 pass G6-H6"
+  expect last_report(:plumber, pieces) == [
+    "The electrician laid wire from G6 to H6.",
+    "Your sink at F5 is lost: no legal route remains.",
+    "Your jobs: F5 for 2 (lost).",
+    "Score: you 0, the electrician 0.",
+    "Your turn.",
+  ]
+  expect not last_report(:electrician, pieces).any(line => line.contains("F5"))
+  expect not last_report(:plumber, "{pieces} pass").any(line => line.contains("is lost"))
+}
+
+test "the end shows the rival's jobs" {
+  expect last_report(:electrician, "pass J7-G7 pass G7-G6 pass G6-H6 pass pass") == [
+    "You passed.",
+    "Your jobs: N3 for 2 (open).",
+    "The plumber's jobs: F5 for 2 (lost).",
+    "Score: you 0, the plumber 0.",
+    "Game over: both players passed.",
+    "It's a draw.",
+  ]
+}
+
+test "a finished job is announced, and a tie is explained" {
+  expect last_report(:plumber, "J1-G1 J7-M7 G1-F1 M7-N7 F1-F4 N7-N4 F4-F5 N4-N3") == [
+    "The electrician laid wire from N4 to N3.",
+    "The electrician joined the outlet at N3, for 2 points!",
+    "Your jobs: F5 for 2 (done).",
+    "The electrician's jobs: N3 for 2 (done).",
+    "Score: you 2, the electrician 2.",
+    "Game over: every job is done or lost.",
+    "You win, as the first to that score.",
+  ]
+}
+
+expect refusal(:plumber, :blocked(:stud_full(2))) == "stud L can't bear another hole"
+expect refusal(:plumber, :blocked(:over_wire(spot("K4")))) == "a joint at K4 would be above a wire"
