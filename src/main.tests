@@ -23,6 +23,13 @@ test "a visitor is greeted, is forgiven a typo, and can quit" with scenarios {
   })
 }
 
+test "a visitor can read the commands and the rules" with scenarios {
+  with_server(() => {
+    expect send("ann", "help\n").contains("join ROOM")
+    expect send("ann", "rules\n").contains("never rises")
+  })
+}
+
 test "an endless line ends the connection" with scenarios {
   with_server(() => {
     _ = receive("ann")

@@ -2,8 +2,16 @@
 import net
 import tasks
 import server/listener
+import ./command
 
 const max_line_size = 1024
+const help: [u8] = embed "help.txt"
+const rules: [u8] = embed "rules.txt"
+const greeting = """
+  Welcome to Pipes and Wires.
+  Type "join" to play, "rules" to learn how, or "help" for the other commands.
+
+  """
 
 pub const options: listener.Options = listener.Options {
   idle_timeout: 10m,  // long enough to read the rules
@@ -13,12 +21,21 @@ pub const options: listener.Options = listener.Options {
 }
 
 pub fn handle_connection(edit connection: listener.Connection) {
-  connection.send("Welcome to Pipes and Wires.\n")
+  connection.send(greeting)
   loop {
     connection.mark_idle()  // A shutdown doesn't wait for a connection that is between commands.
     line = connection.read_line(max_line_size)
-    if line == "quit" { return connection.send("Goodbye.\n") }
-    connection.send("Sorry, that isn't a command.\n")
+    request = command.parse(line) catch mistake {
+      connection.send("Sorry, {mistake.message}.\n")
+      continue
+    }
+
+    match request {
+      :join(_) | :play(_) | :look => connection.send("Sorry, there are no games yet.\n")
+      :help => connection.send(help)
+      :rules => connection.send(rules)
+      :quit => return connection.send("Goodbye.\n")
+    }
   }
 }
 

@@ -1,0 +1,37 @@
+// Reads the lines that players type.
+import ./game { Move }
+import ./grid { Spot }
+
+pub type Command = join(room: Text) | play(Move) | look | help | rules | quit
+
+// No message repeats what was typed, so a client can't get control characters onto a screen.
+pub table Mistake | message: Str {
+  unknown         | `that isn't a command. Try "help"`
+  bad_piece       | `name both ends of the piece, as in "lay J1 G1"`
+  off_wall        | "a spot is a letter from A to S and a number from 1 to 7, such as J1"
+  bad_shape       | "a piece has to be straight, and one to three steps long"
+}
+
+pub fn parse(line: [u8]) -> Command fails Mistake {
+  text = (line.utf8() else fail Mistake.unknown).lower_ascii()
+  match text.words().list() {
+    ["join"] => :join("")
+    ["join", room] => :join(room)
+    ["lay", from, to] => lay(from, to)
+    ["lay", ..] => fail Mistake.bad_piece
+    [from, to] if grid.parse_spot(from) is not none => lay(from, to)
+    ["pass"] => :play(:pass)
+    ["resign"] => :play(:resign)
+    ["look"] | [] => :look
+    ["help"] => :help
+    ["rules"] => :rules
+    ["quit"] => :quit
+    else => fail Mistake.unknown
+  }
+}
+
+fn lay(from: Str, to: Str) -> Command {
+  :play(:lay(grid.piece_between(spot_named(from), spot_named(to)) else fail Mistake.bad_shape))
+}
+
+fn spot_named(name: Str) -> Spot { grid.parse_spot(name) else fail Mistake.off_wall }

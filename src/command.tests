@@ -1,0 +1,18 @@
+import ./helpers { piece }
+
+expect parse("join") == :join("")
+expect parse("Join Attic") == :join("attic")
+expect parse("") == :look
+expect parse("lay J1") fails :bad_piece
+expect parse("lay J1 J9") fails :off_wall
+expect parse("lay J1 K2") fails :bad_shape
+expect parse("pass the salt") fails :unknown
+expect parse([0xff, 0xfb]) fails :unknown
+
+test "a piece can be typed in either case, with or without the verb" {
+  expect parse(each("lay J1 G1", "  LAY  j1\tg1 ", "j1 g1")) == :play(:lay(piece("J1-G1")))
+}
+
+test "no line makes the parser panic" (start: Bool, rest: List<u8>) {
+  _ = parse(concat([if start { "lay a1 " } else { "" }, rest])) catch _ {}
+}

@@ -1,0 +1,8 @@
+join         Play the next person who joins. The first to join is the plumber.
+join ROOM    Play a friend who names the same room, which is any one word.
+lay J1 G1    Lay a piece between those two spots. You can leave out "lay".
+pass         Skip your turn. Two passes in a row end the game.
+resign       Give up the game.
+look         Draw the wall again. An empty line does that too.
+rules        Explain the game.
+quit         Leave, which gives up any game that you're in.
