@@ -1,4 +1,4 @@
-// pipes-and-wires --listen HOST:PORT
+// pipes-and-wires --listen HOST:PORT [--seed NUMBER]
 //
 // A server on which a plumber and an electrician duel for the holes in one wall.
 
@@ -6,22 +6,26 @@ import cli
 import net
 import tasks
 import server/listener
+import ./lobby { Shared }
 import ./talk
 
 data Options is cli.Cli {
   listen: net.Address,  // where players connect
+  seed: Int?,           // deals every game the same wall and jobs, for practice
 }
 
 // The exit code is 2 for a bad option, and 1 for any other failure.
 fn main() {
-  Options { listen: address } = cli.read<Options>("pipes-and-wires")
-  has_listened = listener.serve(
-    address.host,
-    address.port,
-    talk.options,
-    port => Console.line("listening on {address.line_with_port(port)}"),
-    connection => talk.handle_connection(edit connection),
-    talk.send_goodbye,
-  )
-  if not has_listened { tasks.quit(1) }
+  Options { listen: address, seed } = cli.read<Options>("pipes-and-wires")
+  with Shared = lobby.new(seed) {
+    has_listened = listener.serve(
+      address.host,
+      address.port,
+      talk.options,
+      port => Console.line("listening on {address.line_with_port(port)}"),
+      connection => talk.handle_connection(edit connection),
+      talk.send_goodbye,
+    )
+    if not has_listened { tasks.quit(1) }
+  }
 }

@@ -1,5 +1,6 @@
 // These tests run the real main on a simulated network and clock.
-import server/scenarios { checkpoint, send_sigterm, wait, write_bytes }
+import tasks
+import server/scenarios { checkpoint, close, send_sigterm, wait, write_bytes }
 
 fn with_server(scenario: fn()) {
   scenarios.run(main, settings: ["--listen", "127.0.0.1:8090"], scenario)
@@ -11,6 +12,13 @@ fn send(connection: Str, text: Str) -> Text {
 }
 
 fn receive(connection: Str) -> Text { send(connection, "") }
+
+// Returns the plumber's first screen.
+fn start_game(plumber: Str, electrician: Str) -> Text {
+  _ = send(plumber, "join\n")
+  _ = send(electrician, "join\n")
+  receive(plumber)
+}
 
 test "a visitor is greeted, is forgiven a typo, and can quit" with scenarios {
   with_server(() => {
@@ -27,6 +35,92 @@ test "a visitor can read the commands and the rules" with scenarios {
   with_server(() => {
     expect send("ann", "help\n").contains("join ROOM")
     expect send("ann", "rules\n").contains("never rises")
+  })
+}
+
+test "two players are paired, take turns and see each other's moves" with scenarios {
+  with_server(() => {
+    expect start_game("ann", "bob").contains("You are the plumber.")
+    expect send("bob", "lay J7 G7\n") == "Sorry, it's the plumber's turn.\n"
+    expect send("ann", "join\n") == "Sorry, you're already in a game.\n"
+    expect send("ann", "lay J1 G1\n").ends_with("Waiting for the electrician.\n")
+    expect receive("bob").contains("The plumber laid pipe from J1 to G1.")
+    expect send("bob", "look\n").ends_with("Your turn.\n")
+    expect receive("ann") == ""
+  })
+}
+
+test "a room only pairs those who name it, and nobody plays themselves" with scenarios {
+  with_server(() => {
+    expect not send("ann", "join\njoin\njoin attic\n").contains("You are")
+    expect send("bob", "join\n").ends_with("Waiting for someone to join you.\n")
+    expect send("cat", "join ATTIC\n").contains("You are the electrician.")
+    expect receive("ann").contains("You are the plumber.")
+    expect send("bob", "pass\n") == "Sorry, you aren't in a game.\n"
+  })
+}
+
+test "a player who leaves loses, and the winner can play a new deal" with scenarios {
+  with_server(() => {
+    first = start_game("ann", "bob")
+    close("bob")
+    expect receive("ann").contains("the electrician walked off the job.\nYou win.\n")
+
+    second = start_game("ann", "cat")
+    expect second.contains("You are the plumber.") and second != first
+  })
+}
+
+test "nobody is paired with a player who has left" with scenarios {
+  with_server(() => {
+    _ = send("ann", "join\n")
+    close("ann")
+    expect send("bob", "join\n").ends_with("Waiting for someone to join you.\n")
+  })
+}
+
+test "players who join at once are each put in one game" with scenarios {
+  with_server(() => {
+    heard = simulate(
+      only: [],
+      () => tasks.map_index(5, i => send("player-{i}", "join\n") + receive("player-{i}")),
+    )
+    expect heard.count(text => text.contains("You are the plumber.")) == 2
+    expect heard.count(text => text.contains("You are the electrician.")) == 2
+    expect heard.all(text => text.count("You are the") <= 1)
+  })
+}
+
+test "if both resign at once, just one of them wins" with scenarios {
+  with_server(() => {
+    _ = start_game("ann", "bob")
+    heard = simulate(
+      only: [],
+      () => tasks.map(["ann", "bob"], name => send(name, "resign\n") + receive(name)),
+    )
+    expect heard.all(text => text.count("Game over") == 1)
+    expect heard.count(text => text.contains("You win.")) == 1
+  })
+}
+
+test "a player may think for as long as they like" with scenarios {
+  with_server(() => {
+    _ = start_game("ann", "bob")
+    wait(1h)
+    _ = send("ann", "pass\n")
+    expect receive("bob").ends_with("Your turn.\n")
+  })
+}
+
+test "a shutdown isn't reported as a resignation" with scenarios {
+  with_server(() => {
+    _ = start_game("ann", "bob")
+    heard = simulate(only: [], () => {
+      send_sigterm()
+      tasks.map(["ann", "bob"], name => receive(name))
+    })
+
+    expect heard.all(text => text == "The server is shutting down. Goodbye.\n")
   })
 }
 

@@ -1,12 +1,15 @@
 // Handles one connection: it reads each line, and sends what the player has to be told.
 import net
+import shared_state { Tx }
 import tasks
 import server/listener
 import ./command
+import ./lobby { Lobby, PlayerId, Shared }
 
 const max_line_size = 1024
-const help: [u8] = embed "help.txt"
-const rules: [u8] = embed "rules.txt"
+const patience = 10m  // long enough to read the rules
+const help: Str = embed "help.txt"
+const rules: Str = embed "rules.txt"
 const greeting = """
   Welcome to Pipes and Wires.
   Type "join" to play, "rules" to learn how, or "help" for the other commands.
@@ -14,29 +17,67 @@ const greeting = """
   """
 
 pub const options: listener.Options = listener.Options {
-  idle_timeout: 10m,  // long enough to read the rules
+  idle_timeout: patience,
+  read_timeout: patience,
   shutdown_timeout: 4s,
   files_per_connection: 0,
   limits: tasks.Limits { cpu: :per_slice(10s), memory: 4 << 20 },
 }
 
+// However the connection ends, even in a panic, its Presence is dropped, and the player leaves.
+unique type Presence { id: PlayerId } cleanup leave(id)
+
+fn leave(id: PlayerId) {
+  shared_state.change(Shared, (state, tx) => state.leave(edit tx, id))
+}
+
 pub fn handle_connection(edit connection: listener.Connection) {
+  presence = Presence { id: shared_state.change(Shared, (state, _) => state.arrive()) }
   connection.send(greeting)
-  loop {
-    connection.mark_idle()  // A shutdown doesn't wait for a connection that is between commands.
-    line = connection.read_line(max_line_size)
-    request = command.parse(line) catch mistake {
-      connection.send("Sorry, {mistake.message}.\n")
-      continue
+
+  var is_staying = true
+  while is_staying {
+    if next_line(edit connection, presence.id) is some(line) {
+      is_staying =
+        shared_state.change(Shared, (state, tx) => obey(edit state, edit tx, presence.id, line))
     }
 
-    match request {
-      :join(_) | :play(_) | :look => connection.send("Sorry, there are no games yet.\n")
-      :help => connection.send(help)
-      :rules => connection.send(rules)
-      :quit => return connection.send("Goodbye.\n")
-    }
+    connection.send(shared_state.change(Shared, (state, _) => state.take_output(presence.id)))
   }
+}
+
+// Returns none if there's something to tell the player before they've typed a line.
+fn next_line(edit connection: listener.Connection, id: PlayerId) -> List<u8>? {
+  // There's no clock on a turn or on a wait for a rival. TCP keepalive drops a dead connection.
+  is_idle = shared_state.read(Shared, state => state.is_idle(id))
+  connection.idle_timeout = if is_idle { patience } else { forever }
+
+  connection.mark_idle()  // A shutdown doesn't wait for a connection that is between commands.
+  connection.read_line_or(
+    max_line_size,
+    lobby.output_signal(id),
+    () => shared_state.read(Shared, state => state.has_output(id)),
+  )
+}
+
+// Returns false if the player has quit. A line that isn't a command doesn't end the connection,
+// since a typo would then lose the game. The listener turns away browsers by itself.
+fn obey(edit state: Lobby, edit tx: Tx, id: PlayerId, line: [u8]) -> Bool {
+  request = command.parse(line) catch mistake {
+    state.refuse(edit tx, id, mistake.message)
+    return true
+  }
+
+  match request {
+    :join(room) => state.join(edit tx, id, room)
+    :play(move) => state.play(edit tx, id, move)
+    :look => state.look(edit tx, id)
+    :help => state.tell(edit tx, id, help)
+    :rules => state.tell(edit tx, id, rules)
+    :quit => state.tell(edit tx, id, "Goodbye.\n")
+  }
+
+  request is not :quit
 }
 
 // The listener calls this whenever a connection ends, unless handle_connection returned normally.
