@@ -50,6 +50,31 @@ test "two players are paired, take turns and see each other's moves" with scenar
   })
 }
 
+test "a blocked piece is explained to its player alone, who keeps the turn" with scenarios {
+  with_server(() => {
+    _ = start_game("ann", "bob")
+    for (pipe, wire) in [("J1 H1", "J7 G7"), ("J1 J4", "J7 J4"), ("J3 K3", "J5 K5")] {
+      _ = send("ann", "{pipe}\n")
+      _ = send("bob", "{wire}\n")
+    }
+
+    _ = receive("ann")
+    expect send("ann", "A1 B1\n")
+      == "Sorry, one end has to be on your pipe, or on the drain at J1.\n"
+    expect send("ann", "J1 J2\n") == "Sorry, something already runs from J1 to J2.\n"
+    expect send("ann", "H1 H2\n") == "Sorry, H1 is in a stud, which can only be crossed sideways.\n"
+    expect send("ann", "J2 H2\n") == "Sorry, stud H can't bear another hole.\n"
+    expect receive("bob") == ""
+
+    _ = send("ann", "pass\n")
+    _ = receive("bob")
+    expect send("bob", "K5 K2\n").contains("You laid wire from K5 to K2.")
+    _ = send("ann", "pass\n")
+    _ = receive("bob")
+    expect send("bob", "K2 J2\n") == "Sorry, a wire at J2 would be beneath a pipe joint.\n"
+  })
+}
+
 test "a room only pairs those who name it, and nobody plays themselves" with scenarios {
   with_server(() => {
     expect not send("ann", "join\njoin\njoin attic\n").contains("You are")

@@ -1,23 +1,81 @@
-// Checks the built server on real sockets. PROGRAM is its path, and PORT is a free port.
+// Plays many whole games at once on the built server, beside a client that floods it and never
+// reads. PROGRAM is the server's path, and PORT is a free port.
 import exec
 import net
 import settings
+import tasks
 import unix
+
+const game_count = 200
+
+// A game on seed 1's wall, in which the plumber's joints cut off two of the outlets.
+const rounds: List<(Text, Text)> = [
+  ("J1 J4", "J7 M7"),
+  ("J4 M4", "M7 P7"),
+  ("M4 P4", "J7 G7"),
+  ("M4 M5", "P7 Q7"),
+  ("P4 R4", "Q7 Q4"),
+  ("R4 R6", "Q4 Q3"),
+  ("R6 S6", "G7 E7"),
+  ("pass", "E7 E4"),
+  ("pass", "E4 E2"),
+  ("pass", "E2 F2"),
+]
 
 fn main() {
   program = Env.get("PROGRAM") else panic("PROGRAM isn't set")
   port = settings.port("PORT") else panic("PORT isn't set")
-  command = exec.any_program(program, ["--listen", "127.0.0.1:{port}"])
+  command = exec.any_program(program, ["--listen", "127.0.0.1:{port}", "--seed", "1"])
   :started(server) = exec.start(command, exec.Start { output: :pipe, error: :inherit })
     else panic("the server didn't start")
   if Exec.stream(server, :output)?.next() is none { panic("the server didn't start") }
 
-  client = net.connect("127.0.0.1", port)
-  if not (client.next() else []).starts_with("Welcome") { panic("no greeting") }
+  play_beside_a_flood(port)
 
   // On Windows, :term is a kill.
   stopped = exec.stop(server, :term, 10s)
   if stopped is not :exited(0) and Process.system() is not :windows {
     panic("the server didn't stop cleanly")
   }
+}
+
+fn play_beside_a_flood(port: net.Port) {
+  flooder = net.connect("127.0.0.1", port)
+  flooder.add("rules\n".repeat(10_000))
+  _ = tasks.map_index(game_count, number => play_game(port, number))
+}
+
+fn play_game(port: net.Port, number: Int) {
+  join = "join {number.zero_pad(1000)}\n"  // nearly the longest line allowed
+  plumber = net.connect("127.0.0.1", port)
+  plumber.add(join)
+  _ = read_until(plumber, "Waiting for someone to join you.\n")
+  electrician = net.connect("127.0.0.1", port)
+  electrician.add(join)
+
+  for (pipe, wire) in rounds {
+    _ = read_until(plumber, "Your turn.\n")
+    plumber.add("{pipe}\n")
+    _ = read_until(electrician, "Your turn.\n")
+    electrician.add("{wire}\r\n")
+  }
+
+  expect_result(plumber, "you 7, the electrician 2", "You win.")
+  expect_result(electrician, "you 2, the plumber 7", "The plumber wins.")
+}
+
+fn expect_result(player: net.Conn, score: Str, verdict: Str) {
+  screen = read_until(player, "to start a game.\n")
+  if not screen.contains("Score: {score}.\nGame over: every job is done or lost.\n{verdict}\n") {
+    panic("the game had the wrong result")
+  }
+}
+
+fn read_until(player: net.Conn, ending: Str) -> List<u8> {
+  var received = List<u8>()
+  while not received.ends_with(ending) {
+    received.extend(tasks.limit_waits(60s, () => player.next()) else panic("the server went quiet"))
+  }
+
+  received
 }
