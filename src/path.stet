@@ -47,15 +47,15 @@ pub fn find_laid(work: Work, trade: Trade, fixture: Spot) -> List<Spot>? {
 
   var reached: List<Spot> = [fixture], ways: List<List<Spot>> = [[fixture]], explored: Size = 0
   while explored < reached.size {
-    invariant explored <= reached.size and reached.has(fixture)
     invariant are_ways_to(work, trade, fixture, ways, reached)
+
+    // No laid link leads from an explored spot to one that the search has missed.
     invariant every i in 0..explored { is_explored(work, trade, reached[i], reached) }
 
     here = reached[explored]
     if here == trade.hub { return ways[explored] }
     neighbors = here.neighbors()
     for at, next in neighbors {
-      invariant explored < reached.size and reached[explored] == here and reached.has(fixture)
       invariant are_ways_to(work, trade, fixture, ways, reached)
       invariant every i in 0..explored { is_explored(work, trade, reached[i], reached) }
       invariant every i in 0..at {

@@ -94,7 +94,6 @@ pub fn find(wall: Wall, trade: Trade, fixture: Spot) -> List<Spot>? {
 
   var tips: List<Tip> = [start], ways: List<List<Spot>> = [[fixture]], explored: Size = 0
   while explored < tips.size {
-    invariant explored <= tips.size and tips.has(start)
     invariant are_ways_to(wall, trade, fixture, ways, tips)
     invariant every i in 0..explored { is_explored(wall, trade, tips[i], tips) }
 
@@ -102,8 +101,6 @@ pub fn find(wall: Wall, trade: Trade, fixture: Spot) -> List<Spot>? {
     if tip.spot == trade.hub { return ways[explored] }
     neighbors = tip.spot.neighbors()
     for at, next in neighbors {
-      invariant explored < tips.size and tips[explored] == tip and tips.has(start)
-      invariant are_ways_to(wall, trade, fixture, ways, tips)
       invariant every i in 0..explored { is_explored(wall, trade, tips[i], tips) }
       invariant every i in 0..at { is_step_covered(wall, trade, tip, neighbors[i], tips) }
 

@@ -110,8 +110,6 @@ pub fn Wall.with_piece(self, trade: Trade, piece: Piece) -> Wall fails Obstacle 
 
   var wall = self
   while at != end {
-    invariant wall.extends(self)
-
     next = at.step_toward(end)
     wall.lay_link(trade, at, next)
     at = next

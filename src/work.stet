@@ -70,10 +70,6 @@ pub fn Work.is_over_wire(self, spot: Spot) -> Bool {
   }
 
   for row in 0..spot.row + 1 {
-    invariant every below: Spot {
-      if spot.is_at_or_above(below) and below.row < row { not @has_work(:electrician, below) }
-    }
-
     if @has_work(:electrician, Spot { ..spot, row }) { return true }
   }
 

@@ -19,12 +19,9 @@ proof fn laid_path_was_a_route(earlier: Wall, later: Wall, job: Job, spots: [Spo
       not earlier.work.is_over_wire(spots[i])
     }
   } by {
-    laid_link_was_clear(earlier, later, job.trade, spots[i], spots[i + 1])
     joint_was_not_over_wire(earlier, later, spots[i])
   }
 
-  prove spots.size == 1 or not later.work.is_bare(spots[0])
-  prove every spot in spots { spot.stud() is none or not later.work.is_bare(spot) }
   prove every stud: Stud {
     route.new_holes(earlier, spots, stud) <= earlier.holes_left(stud)
   } by {
@@ -83,7 +80,6 @@ proof fn holes_add_up(wall: Wall, spots: [Spot], stud: Stud) {
   if spots.last() is some(last) {
     rest = spots[..spots.size - 1]
     holes_add_up(wall, rest, stud)
-    prove spots == rest + [last] and not rest.has(last)
     count_differs_at(
       range_list(0, row_count),
       last.row,

@@ -78,10 +78,7 @@ proof fn search_keeps_up(
   require 1 <= count <= spots.size
   claim any tip in tips { tip.keeps_up_with(wall, spots[..count]) }
 
-  if count == 1 {
-    prove spots[..1] == [start.spot]
-    prove start.keeps_up_with(wall, spots[..1])
-  } else {
+  if count > 1 {
     search_keeps_up(wall, trade, start, tips, spots, count - 1)
     if tips.first_where(tip => tip.keeps_up_with(wall, spots[..count - 1])) is some(tip) {
       step_keeps_up(wall, trade, spots, count - 1, tip)
