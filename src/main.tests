@@ -50,6 +50,20 @@ test "two players are paired, take turns and see each other's moves" with scenar
   })
 }
 
+test "each connection is only shown its own open jobs" with scenarios {
+  with_server(() => {
+    var heard = Map<Text, Text>()
+    for line in ["join\n", "look\n", "J1 K1\nJ7 K7\n", ""] {
+      for name in ["ann", "bob"] { heard.get_or_insert(name, "").add(send(name, line)) }
+    }
+
+    // Each has had four screens, with three jobs on each.
+    expect heard["ann"].count("[S]") == 12 and not heard["ann"].contains("[O]")
+    expect heard["bob"].count("[O]") == 12 and not heard["bob"].contains("[S]")
+    expect heard.all((_, text) => text.count("(open)") == 12)
+  })
+}
+
 test "a blocked piece is explained to its player alone, who keeps the turn" with scenarios {
   with_server(() => {
     _ = start_game("ann", "bob")
