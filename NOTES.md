@@ -14,3 +14,14 @@
 5. I score every job that I finish, and nothing else, and nobody can take a finished job away.
 6. My rival isn't shown a job of mine until I finish it or the game ends.
 7. We take turns, and a move that is refused changes nothing.
+
+## Other rules that a player would notice
+- The outer studs bear two holes each, and the inner ones two or three.
+- Each player has two jobs behind one stud, worth 2 points each, and one behind two studs, worth 3. A fixture that isn't a job scores nothing.
+- Work connects wherever it meets its own kind at a spot, and may run through its own fixtures. Being side by side doesn't connect it.
+- A pipe and a wire may share any spot outside a stud, unless the pipe has a joint there. A piece may end inside a stud, which claims that hole.
+- Each job is judged by itself, so two may both be open when there's only a hole left for one.
+- A player with no open job still takes turns, and may block. A game in which nobody scores is a draw.
+- Resigning or losing the connection loses the game, whatever the score. There's no way to reconnect.
+- There's no clock on a turn or on waiting for a rival. Anyone else is disconnected once ten minutes have passed since their last line, and so is anyone who stalls for that long in the middle of a line.
+- Commands and room names ignore ASCII case. A mistyped line costs nothing, but one over 1,024 bytes ends the connection.
