@@ -2,6 +2,9 @@
 import tasks
 import server/scenarios { checkpoint, close, send_sigterm, wait, write_bytes }
 
+const invitation = "Type \"join\" to start a game.\n"
+const too_quiet = "You've been quiet for too long. Goodbye.\n"
+
 fn with_server(scenario: fn()) {
   scenarios.run(main, settings: ["--listen", "127.0.0.1:8090"], scenario)
 }
@@ -18,6 +21,16 @@ fn start_game(plumber: Str, electrician: Str) -> Text {
   _ = send(plumber, "join\n")
   _ = send(electrician, "join\n")
   receive(plumber)
+}
+
+// The margin allows for the second that each silent `receive` takes.
+fn expect_dropped_after(silence: Duration, connection: Str) {
+  margin = 5s
+  wait(silence - margin)
+  expect receive(connection) == ""
+  wait(margin)
+  reply = write_bytes(connection, "", 1s)
+  expect reply.bytes() == too_quiet and reply.is_closed()
 }
 
 test "a visitor is greeted, is forgiven a typo, and can quit" with scenarios {
@@ -170,6 +183,15 @@ test "an endless line ends the connection" with scenarios {
   })
 }
 
+test "a line may have 1,024 bytes, and no more" with scenarios {
+  with_server(() => {
+    _ = receive("ann")
+    newline = each("\n", "\r\n")
+    expect send("ann", "look".pad_end(1024) + newline) == invitation
+    expect send("ann", "look".pad_end(1025) + newline) == "That line is too long. Goodbye.\n"
+  })
+}
+
 test "a silent visitor is dropped after ten minutes" with scenarios {
   with_server(() => {
     _ = receive("ann")
@@ -177,6 +199,95 @@ test "a silent visitor is dropped after ten minutes" with scenarios {
     expect receive("ann") == ""
     wait(1m)
     expect receive("ann") == "You've been quiet for too long. Goodbye.\n"
+  })
+}
+
+test "a visitor's ten minutes start again with each line" with scenarios {
+  with_server(() => {
+    _ = receive("ann")
+    wait(9m)
+    _ = send("ann", each("look\n", "qiut\n"))
+    expect_dropped_after(10m, "ann")
+  })
+}
+
+test "a player may wait for a rival for as long as they like" with scenarios {
+  with_server(() => {
+    _ = send("ann", "join\n")
+    wait(24h)
+    expect receive("ann") == ""
+    expect send("bob", "join\n").contains("You are the electrician.")
+    expect receive("ann").contains("You are the plumber.")
+  })
+}
+
+test "a stall in the middle of a line ends the connection, and any wait" with scenarios {
+  with_server(() => {
+    _ = send("ann", each("jo", "join\nlo"))
+    expect_dropped_after(10m, "ann")
+    expect send("bob", "join\n").ends_with("Waiting for someone to join you.\n")
+  })
+}
+
+test "a player who stalls in the middle of a line loses the game" with scenarios {
+  with_server(() => {
+    _ = start_game("ann", "bob")
+    wait(1h)  // Thinking doesn't count toward the stall.
+    _ = send("ann", "lay J1")
+    expect_dropped_after(10m, "ann")
+    expect receive("bob").contains("the plumber walked off the job.\nYou win.\n")
+  })
+}
+
+test "a rival's move reaches a stalled player, and doesn't restart their clock" with scenarios {
+  with_server(() => {
+    _ = start_game("ann", "bob")
+    _ = send("bob", "lay J7")
+    wait(5m)
+    _ = send("ann", "pass\n")
+    expect receive("bob").ends_with("Your turn.\n")
+    expect_dropped_after(5m, "bob")
+  })
+}
+
+test "a slow line counts if no pause in it is ten minutes long" with scenarios {
+  with_server(() => {
+    _ = start_game("ann", "bob")
+    for part in ["lay ", "J1 "] {
+      expect send("ann", part) == ""
+      wait(9m)
+    }
+
+    expect send("ann", "G1\n").contains("You laid pipe from J1 to G1.")
+  })
+}
+
+test "a player whose game ends after a long wait is told the result, then dropped" with scenarios {
+  with_server(() => {
+    _ = start_game("ann", "bob")
+    _ = send("ann", "pass\n")
+    wait(11m)
+    (line, result) = each(
+      ("pass\n", "both players passed.\nIt's a draw."),
+      ("resign\n", "the electrician walked off the job.\nYou win."),
+    )
+    expect send("bob", line).ends_with(invitation)
+
+    reply = write_bytes("ann", "", 1s)
+    expect reply.bytes().ends_with("Game over: {result}\n{invitation}{too_quiet}")
+    expect reply.is_closed()
+    expect_dropped_after(10m, "bob")
+  })
+}
+
+test "a player whose game ends after a short wait has the rest of ten minutes" with scenarios {
+  with_server(() => {
+    _ = start_game("ann", "bob")
+    _ = send("ann", "pass\n")
+    wait(4m)
+    _ = send("bob", "pass\n")
+    expect receive("ann").ends_with(invitation)
+    expect_dropped_after(6m, "ann")
   })
 }
 
