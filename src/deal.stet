@@ -1,6 +1,6 @@
 // Sets up a game: the studs' allowances, where the fixtures are, and which of them are jobs.
 import random { Rng }
-import ./grid { Row, Spot }
+import ./grid { Row, Spot, Stud }
 import ./job { Job }
 import ./wall { Wall }
 import ./work { Trade }
@@ -21,6 +21,11 @@ table fixture_rows(trade: Trade) -> (Row, Row) {
 }
 
 pub fn from_seed(seed: Int) -> Deal {
+  // The outer studs bear two holes each, and the inner ones two or three.
+  claim every stud: Stud {
+    2 <= result.wall.allowances[stud] <= if stud is 1 | 2 { 3 } else { 2 }
+  }
+
   var rng = random.new(seed), fixtures = Map<Spot, Trade>(), jobs = List<Job>()
   for trade in Trade.all {
     for reach in Reach.all {

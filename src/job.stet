@@ -13,8 +13,15 @@ pub type Status = open | done | lost
 // A job is worth one point, and one more for each stud between its fixture and the hub.
 pub fn Job.points(self) -> Int {
   claim 1 <= result <= 3
+  claim if @fixture.stud() is none {
+    result == 1 + range_list(0, grid.stud_count).count(stud => @is_behind(stud))
+  }
 
   1 + (@fixture.bay() - @trade.hub.bay()).abs()
+}
+
+spec fn Job.is_behind(self, stud: Int) -> Bool {
+  (@fixture.column < grid.stud_column(stud)) != (@trade.hub.column < grid.stud_column(stud))
 }
 
 pub fn Job.status_on(self, wall: Wall) -> Status {
