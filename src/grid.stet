@@ -58,6 +58,12 @@ pub fn Spot.is_at_or_above(self, other: Spot) -> Bool {
   @column == other.column and @row >= other.row
 }
 
+// Whether this spot is on a straight run with those ends.
+pub spec fn Spot.is_within(self, from: Spot, to: Spot) -> Bool {
+  min(from.column, to.column) <= @column <= max(from.column, to.column)
+    and min(from.row, to.row) <= @row <= max(from.row, to.row)
+}
+
 // The axis of a straight run to another spot.
 pub fn Spot.axis_to(self, other: Spot) -> Axis {
   if @row == other.row { :level } else { :upright }

@@ -1,6 +1,8 @@
 // The wall that both players see, and the rules for laying a piece in it.
-import ./grid { Axis, Piece, Spot, Stud, stud_count }
+import ./grid { Axis, Piece, Spot, Stud, row_count, stud_count }
 import ./work { Trade, Work }
+
+part proofs/wall
 
 // Why a piece can't be laid.
 pub type Obstacle =
@@ -86,10 +88,52 @@ pub spec fn Wall.extends(self, earlier: Wall) -> Bool {
     and @work.includes(earlier.work)
 }
 
+// Whether the rules allow this piece: it starts from the trade's own work, nothing is in its place,
+// and a wall can hold it and still keep all of Wall's claims. This doesn't ask about obstacles, so
+// a mistake in those can't change it.
+pub spec fn Wall.allows(self, trade: Trade, piece: Piece) -> Bool {
+  (@is_attached(trade, piece.from) or @is_attached(trade, piece.to))
+    and @work.is_run_of(none, piece.from, piece.to)
+    and any later: Wall {
+      later.extends(self) and later.work.is_run_of(trade, piece.from, piece.to)
+    }
+}
+
+// Whether this wall is the earlier one with the trade's piece in it, and no other change.
+pub spec fn Wall.adds_only(self, earlier: Wall, trade: Trade, piece: Piece) -> Bool {
+  @extends(earlier)
+    and @work.is_run_of(trade, piece.from, piece.to)
+    and @work.matches_outside(earlier.work, piece.from, piece.to)
+}
+
 fn Wall.lay_link(edit self, trade: Trade, from: Spot, to: Spot) fails Obstacle {
   require from.is_beside(to), @is_attached(trade, from)
   claim @extends(old self)
-  claim if succeeds { @is_attached(trade, to) }
+  claim if succeeds {
+    @is_attached(trade, to)
+      and (old @work).laid_between(from, to) is none
+      and @work.laid_between(from, to) == trade
+      and @work.matches_outside(old @work, from, to)
+  }
+
+  // If any later wall has this link, it can be laid now, and that wall is still a later one.
+  claim every later: Wall {
+    if later.extends(old self)
+        and later.work.laid_between(from, to) == trade
+        and (old @work).laid_between(from, to) is none {
+      succeeds and later.extends(self)
+    }
+  }
+
+  prove every later: Wall {
+    if later.extends(self) and later.work.laid_between(from, to) == trade {
+      @obstacle_between(trade, from, to) is none
+        and if @work.stud_to_drill(to) is some(stud) { @holes_left(stud) > 0 }
+    }
+  } by {
+    laid_link_was_clear(self, later, trade, from, to)
+    laid_hole_was_left(self, later, trade, to)
+  }
 
   if @work.laid_between(from, to) == trade { fail Obstacle.occupied(from, to) }
   if @obstacle_between(trade, from, to) is some(obstacle) { fail obstacle }
@@ -102,14 +146,23 @@ fn Wall.lay_link(edit self, trade: Trade, from: Spot, to: Spot) fails Obstacle {
 
 // Returns the wall with the piece in it. Either end may be the one that touches the trade's work.
 pub fn Wall.with_piece(self, trade: Trade, piece: Piece) -> Wall fails Obstacle {
-  claim if succeeds { result.extends(self) }
+  claim succeeds == @allows(trade, piece)
+  claim if succeeds { result.adds_only(self, trade, piece) }
 
   var at = piece.from, end = piece.to
   if not @is_attached(trade, at) { swap(edit at, edit end) }
   if not @is_attached(trade, at) { fail Obstacle.detached }
 
+  spec start = at
   var wall = self
   while at != end {
+    invariant at.is_within(start, end) and wall.extends(self) and wall.is_attached(trade, at)
+    invariant @work.is_run_of(none, start, at) and wall.work.is_run_of(trade, start, at)
+    invariant wall.work.matches_outside(@work, start, at)
+    invariant every later: Wall {
+      if later.extends(self) and later.work.is_run_of(trade, start, end) { later.extends(wall) }
+    }
+
     next = at.step_toward(end)
     wall.lay_link(trade, at, next)
     at = next

@@ -20,7 +20,11 @@ fn link_between(a: Spot, b: Spot) -> Link { Link { x: a.column + b.column, y: a.
 
 pub type Work { links: Map<Link, Trade> }
 
-pub fn Work.new() -> Work { Work { links: Map() } }
+pub fn Work.new() -> Work {
+  claim every a: Spot, b: Spot { result.laid_between(a, b) is none and result.is_bare(a) }
+
+  Work { links: Map() }
+}
 
 // Whose work runs between two spots that are side by side.
 pub fn Work.laid_between(self, a: Spot, b: Spot) -> Trade? { @links.get(link_between(a, b)) }
@@ -98,9 +102,33 @@ pub spec fn Work.includes(self, earlier: Work) -> Bool {
   every link, trade in earlier.links { @links.get(link) == trade }
 }
 
+// Whether every link of a straight run with those ends has this owner, which is none for a free
+// one.
+pub spec fn Work.is_run_of(self, owner: Trade?, from: Spot, to: Spot) -> Bool {
+  every a: Spot, b: Spot {
+    if a.is_beside(b) and a.is_within(from, to) and b.is_within(from, to) {
+      @laid_between(a, b) == owner
+    }
+  }
+}
+
+// Whether this work and the other are the same everywhere but along that run.
+pub spec fn Work.matches_outside(self, other: Work, from: Spot, to: Spot) -> Bool {
+  every a: Spot, b: Spot {
+    if a.is_beside(b) and not (a.is_within(from, to) and b.is_within(from, to)) {
+      @laid_between(a, b) == other.laid_between(a, b)
+    }
+  }
+}
+
 pub fn Work.add_link(edit self, trade: Trade, from: Spot, to: Spot) {
   require from.is_beside(to), @laid_between(from, to) is none
   claim @includes(old self) and @laid_between(from, to) == trade
+  claim @matches_outside(old self, from, to)
+  claim every later: Work {
+    if later.includes(old self) and later.laid_between(from, to) == trade { later.includes(self) }
+  }
+
   claim every owner: Trade, spot: Spot, axis: Axis {
     @runs(owner, spot, axis)
       == ((old self).runs(owner, spot, axis)

@@ -11,7 +11,7 @@ proof fn laid_path_was_a_route(earlier: Wall, later: Wall, job: Job, spots: [Spo
       and later.work.runs(job.trade, spots[i - 1], spots[i - 1].axis_to(spots[i]))
       and later.work.runs(job.trade, spots[i], spots[i - 1].axis_to(spots[i]))
   } by {
-    laid_link_was_clear(earlier, later, job.trade, spots[i - 1], spots[i])
+    wall.laid_link_was_clear(earlier, later, job.trade, spots[i - 1], spots[i])
   }
 
   prove every i in 1..spots.size - 1 {
@@ -26,18 +26,6 @@ proof fn laid_path_was_a_route(earlier: Wall, later: Wall, job: Job, spots: [Spo
     route.new_holes(earlier, spots, stud) <= earlier.holes_left(stud)
   } by {
     laid_holes_were_left(earlier, later, spots, stud)
-  }
-}
-
-proof fn laid_link_was_clear(earlier: Wall, later: Wall, trade: Trade, from: Spot, to: Spot) {
-  require later.extends(earlier), from.is_beside(to), later.work.laid_between(from, to) == trade
-  claim later.work.runs(trade, from, from.axis_to(to))
-    and later.work.runs(trade, to, from.axis_to(to))
-  claim earlier.obstacle_between(trade, from, to) is none
-
-  // Whatever was in the way then is still there, and the later wall's claims rule it out.
-  prove every owner: Trade, spot: Spot, axis: Axis {
-    if earlier.work.runs(owner, spot, axis) { later.work.runs(owner, spot, axis) }
   }
 }
 
