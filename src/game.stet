@@ -43,6 +43,9 @@ fn track(jobs: [Job], wall: Wall) -> List<TrackedJob> {
 }
 
 pub fn Game.new(dealt: Deal) -> Game {
+  claim identical(result.wall, dealt.wall) and result.jobs.map(each => each.job) == dealt.jobs
+  claim result.turn is :plumber
+
   Game { wall: dealt.wall, jobs: track(dealt.jobs, dealt.wall) }
 }
 
@@ -71,7 +74,24 @@ fn Game.leader(self) -> Trade? {
 pub fn Game.play(edit self, trade: Trade, move: Move) fails Refusal {
   // A move that's refused changes nothing.
   claim if fails { identical(self, old self) }
-  claim if (old self).ending() is not none { fails }
+
+  // A move is refused for these reasons, and no other.
+  claim if (old self).ending() is not none {
+    fails :game_over
+  } else if move is not :resign and old @turn != trade {
+    fails :not_your_turn
+  } else if move is :lay(piece) and not (old @wall).allows(trade, piece) {
+    fails :blocked(_)
+  } else {
+    succeeds
+  }
+
+  // A piece goes where it was asked for, as the mover's work. No other move touches the wall.
+  claim if succeeds and move is :lay(piece) {
+    @wall.adds_only(old @wall, trade, piece)
+  } else {
+    identical(@wall, old @wall) and @jobs == old @jobs
+  }
 
   // The players alternate, though either may resign at any time.
   claim if succeeds and move is not :resign { old @turn == trade and @turn != trade }
