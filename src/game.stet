@@ -1,12 +1,14 @@
 // One duel: whose turn it is, how the jobs stand, and who wins. The jobs are private to this
 // module, and only leave it in a player's View.
 import ./deal { Deal }
-import ./grid { Piece }
+import ./grid { Piece, Spot }
 import ./job { Job, Status }
 import ./path
 import ./route
 import ./wall { Obstacle, Wall }
 import ./work { Trade }
+
+part proofs/game
 
 pub type Move = lay(Piece) | pass | resign
 pub type Refusal = game_over | not_your_turn | blocked(Obstacle)
@@ -24,10 +26,22 @@ pub type Game {
 }
   // A job is done exactly when it's joined up, and lost exactly when this wall has no route for it.
   claim every tracked in @jobs { tracked.is_true_of(@wall) }
+  // A score counts every job that's joined up, and nothing else.
+  claim every trade: Trade {
+    score(@jobs, trade) == @jobs.sum(each => points_earned(each.job, trade, @wall))
+  }
 
 spec fn TrackedJob.is_true_of(self, wall: Wall) -> Bool {
   (@status is :done) == path.is_joined(wall.work, @job.trade, @job.fixture)
     and (@status is :lost) == not route.has_route(wall, @job.trade, @job.fixture)
+}
+
+spec fn points_earned(job: Job, trade: Trade, wall: Wall) -> Int {
+  if job.trade == trade and path.is_joined(wall.work, trade, job.fixture) {
+    job.points()
+  } else {
+    0
+  }
 }
 
 fn track(jobs: [Job], wall: Wall) -> List<TrackedJob> {
@@ -44,7 +58,8 @@ fn track(jobs: [Job], wall: Wall) -> List<TrackedJob> {
 
 pub fn Game.new(dealt: Deal) -> Game {
   claim identical(result.wall, dealt.wall) and result.jobs.map(each => each.job) == dealt.jobs
-  claim result.turn is :plumber
+  claim result.turn is :plumber and result.passes_in_a_row == 0 and result.resigned is none
+  claim if result.earned(:plumber) == result.earned(:electrician) { result.leader() is none }
 
   Game { wall: dealt.wall, jobs: track(dealt.jobs, dealt.wall) }
 }
@@ -57,7 +72,23 @@ fn score(jobs: [TrackedJob], trade: Trade) -> Int {
   })
 }
 
+spec fn Game.earned(self, trade: Trade) -> Int { score(@jobs, trade) }
+
+spec fn Game.has_job_to_finish(self) -> Bool {
+  any each in @jobs {
+    route.has_route(@wall, each.job.trade, each.job.fixture)
+      and not path.is_joined(@wall.work, each.job.trade, each.job.fixture)
+  }
+}
+
 pub fn Game.ending(self) -> Ending? {
+  claim (result is none) == (@resigned is none and @has_job_to_finish() and @passes_in_a_row < 2)
+
+  // The reason that's given is true.
+  claim every trade: Trade { (result == :resigned(trade)) == (@resigned == trade) }
+  claim if result == :no_open_jobs { not @has_job_to_finish() }
+  claim if result == :both_passed { @passes_in_a_row >= 2 }
+
   if @resigned is some(trade) { return :resigned(trade) }
   if @jobs.all(each => each.status is not :open) { return :no_open_jobs }
   if @passes_in_a_row >= 2 { :both_passed } else { none }
@@ -66,6 +97,13 @@ pub fn Game.ending(self) -> Ending? {
 // Who would win if the game ended now. A tie goes to whoever reached that score first, so there's
 // only a draw if nobody has scored.
 fn Game.leader(self) -> Trade? {
+  claim every trade: Trade {
+    if @resigned == trade.rival()
+        or (@resigned is none and @earned(trade) > @earned(trade.rival())) {
+      result == trade
+    }
+  }
+
   if @resigned is some(trade) { return trade.rival() }
   lead = score(@jobs, :plumber) - score(@jobs, :electrician)
   if lead > 0 { :plumber } else if lead < 0 { :electrician } else { @last_to_score?.rival() }
@@ -96,6 +134,24 @@ pub fn Game.play(edit self, trade: Trade, move: Move) fails Refusal {
   // The players alternate, though either may resign at any time.
   claim if succeeds and move is not :resign { old @turn == trade and @turn != trade }
 
+  // Only a pass counts toward two in a row, and only a player's own move resigns for them.
+  claim if succeeds {
+    match move {
+      :lay(_) => @passes_in_a_row == 0 and @resigned is none
+      :pass => @passes_in_a_row == old @passes_in_a_row + 1 and @resigned is none
+      :resign => @resigned == trade
+    }
+  }
+
+  // A move never lowers the mover's score, and never changes the rival's.
+  claim @earned(trade) >= (old self).earned(trade)
+  claim @earned(trade.rival()) == (old self).earned(trade.rival())
+
+  // Drawing level doesn't take the lead, so a tie goes to whoever got there first.
+  claim if move is not :resign and @earned(trade) == @earned(trade.rival()) {
+    @leader() == (old self).leader()
+  }
+
   // Nothing is ever taken out of the wall, and the jobs stay those that were dealt.
   claim @wall.extends(old @wall)
   claim @jobs.size == (old @jobs).size and every i, each in @jobs { each.job == (old @jobs)[i].job }
@@ -106,6 +162,7 @@ pub fn Game.play(edit self, trade: Trade, move: Move) fails Refusal {
     :lay(piece) => {
       wall = @wall.with_piece(trade, piece) catch obstacle { fail Refusal.blocked(obstacle) }
       jobs = track(@jobs.map(each => each.job), wall)
+      proof only_the_mover_scores(@jobs, jobs, @wall, wall, trade, piece)
       if score(jobs, trade) > score(@jobs, trade) { @last_to_score = trade }
       @wall = wall
       @jobs = jobs
@@ -135,27 +192,21 @@ pub fn Game.view(self, viewer: Trade) -> View {
   claim @ending() is not none
     or every shown in result.jobs { shown.job.trade == viewer or shown.status is :done }
   claim every each in @jobs {
-    if each.job.trade == viewer { result.jobs.has(each) }
+    if each.job.trade == viewer or each.status is :done or @ending() is not none {
+      result.jobs.has(each)
+    }
   }
 
   // What a player is told about a job is true of the wall that they see.
   claim identical(result.wall, @wall) and every shown in result.jobs { shown.is_true_of(@wall) }
 
-  // Both players see the real scores, which count every job that's joined up, and nothing else.
-  claim every trade: Trade {
-    result.score(trade) == @jobs.sum(each => points_earned(each.job, trade, @wall))
-  }
+  // Both players see the real scores, and how the game really stands.
+  claim every trade: Trade { result.score(trade) == @earned(trade) }
+  claim result.viewer == viewer and result.turn == @turn
+  claim result.ending == @ending() and result.leader == @leader()
 
   ending = @ending()
   jobs =
     @jobs.filter(each => each.job.trade == viewer or each.status is :done or ending is not none)
   View { viewer, wall: @wall, jobs, turn: @turn, ending, leader: @leader() }
-}
-
-spec fn points_earned(job: Job, trade: Trade, wall: Wall) -> Int {
-  if job.trade == trade and path.is_joined(wall.work, trade, job.fixture) {
-    job.points()
-  } else {
-    0
-  }
 }
