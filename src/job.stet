@@ -1,11 +1,11 @@
 // A player's job, and how it stands on a wall.
-import ./grid { Axis, Spot, Stud, row_count }
+import ./grid { Axis, Piece, Spot, Stud, row_count }
 import ./path
 import ./route
 import ./wall { Wall }
 import ./work { Trade }
 
-part proofs/job
+part proofs/job, proofs/finish
 
 pub data Job { trade: Trade, fixture: Spot }
 pub type Status = open | done | lost
@@ -45,6 +45,31 @@ pub proof fn lost_job_is_never_finished(job: Job, earlier: Wall, later: Wall) {
   if path.find_laid(later.work, job.trade, job.fixture) returns some(spots) {
     laid_path_was_a_route(earlier, later, job, spots)
   }
+}
+
+// Nobody is left to work on a job that can't be finished: laying its route, one accepted piece
+// after another, gets it done. The server never calls this, which is here for its claim.
+pub fn open_job_can_be_finished(job: Job, wall: Wall) -> Bool fails nothing {
+  claim result
+
+  if job.status_on(wall) is not :open { return true }
+  spots = route.find(wall, job.trade, job.fixture) else return false
+  var built = wall
+  for i in reverse 1..spots.size {
+    invariant route.is_legal(built, job.trade, spots)
+    invariant is_laid_from(built, job.trade, spots, i)
+
+    if built.work.laid_between(spots[i - 1], spots[i]) == job.trade { continue }
+    piece = grid.piece_between(spots[i], spots[i - 1]) else return false
+    proof route_has_room(built, job, spots, i)
+    later = built.with_piece(job.trade, piece) catch _ { return false }
+    proof route_stays_legal(built, later, job, spots, i)
+    proof laid_part_grows(built, later, job.trade, spots, i)
+    built = later
+  }
+
+  prove path.is_laid(built.work, job.trade, spots)
+  job.status_on(built) is :done
 }
 
 pub proof fn finished_job_stays_finished(job: Job, earlier: Wall, later: Wall) {

@@ -106,6 +106,15 @@ pub spec fn Wall.adds_only(self, earlier: Wall, trade: Trade, piece: Piece) -> B
     and @work.matches_outside(earlier.work, piece.from, piece.to)
 }
 
+// Whether there's room for a link, as a search for a route sees it.
+pub spec fn Wall.has_room(self, trade: Trade, from: Spot, to: Spot) -> Bool {
+  from.is_beside(to)
+    and @is_attached(trade, from)
+    and @work.laid_between(from, to) is none
+    and @obstacle_between(trade, from, to) is none
+    and if @work.stud_to_drill(to) is some(stud) { @holes_left(stud) > 0 }
+}
+
 fn Wall.lay_link(edit self, trade: Trade, from: Spot, to: Spot) fails Obstacle {
   require from.is_beside(to), @is_attached(trade, from)
   claim @extends(old self)
@@ -114,7 +123,10 @@ fn Wall.lay_link(edit self, trade: Trade, from: Spot, to: Spot) fails Obstacle {
       and (old @work).laid_between(from, to) is none
       and @work.laid_between(from, to) == trade
       and @work.matches_outside(old @work, from, to)
+      and @work.gains_link(old @work, trade, from, to)
   }
+
+  claim if (old self).has_room(trade, from, to) { succeeds }
 
   // If any later wall has this link, it can be laid now, and that wall is still a later one.
   claim every later: Wall {
@@ -148,6 +160,9 @@ fn Wall.lay_link(edit self, trade: Trade, from: Spot, to: Spot) fails Obstacle {
 pub fn Wall.with_piece(self, trade: Trade, piece: Piece) -> Wall fails Obstacle {
   claim succeeds == @allows(trade, piece)
   claim if succeeds { result.adds_only(self, trade, piece) }
+  claim if @has_room(trade, piece.from, piece.to) {
+    succeeds and result.work.gains_link(@work, trade, piece.from, piece.to)
+  }
 
   var at = piece.from, end = piece.to
   if not @is_attached(trade, at) { swap(edit at, edit end) }
@@ -159,6 +174,8 @@ pub fn Wall.with_piece(self, trade: Trade, piece: Piece) -> Wall fails Obstacle 
     invariant at.is_within(start, end) and wall.extends(self) and wall.is_attached(trade, at)
     invariant @work.is_run_of(none, start, at) and wall.work.is_run_of(trade, start, at)
     invariant wall.work.matches_outside(@work, start, at)
+    invariant if at == start { identical(wall, self) }
+    invariant if at.is_beside(start) { wall.work.gains_link(@work, trade, start, at) }
     invariant every later: Wall {
       if later.extends(self) and later.work.is_run_of(trade, start, end) { later.extends(wall) }
     }

@@ -121,6 +121,18 @@ pub spec fn Work.matches_outside(self, other: Work, from: Spot, to: Spot) -> Boo
   }
 }
 
+// What one more link does to the runs and the holes.
+pub spec fn Work.gains_link(self, earlier: Work, trade: Trade, from: Spot, to: Spot) -> Bool {
+  (every owner: Trade, spot: Spot, axis: Axis {
+    @runs(owner, spot, axis)
+      == (earlier.runs(owner, spot, axis)
+        or (owner == trade and (spot == from or spot == to) and axis == from.axis_to(to)))
+  })
+    and (earlier.stud_to_drill(from) is not none or every stud: Stud {
+      @holes(stud) == earlier.holes(stud) + Int(earlier.stud_to_drill(to) == stud)
+    })
+}
+
 pub fn Work.add_link(edit self, trade: Trade, from: Spot, to: Spot) {
   require from.is_beside(to), @laid_between(from, to) is none
   claim @includes(old self) and @laid_between(from, to) == trade
@@ -129,17 +141,7 @@ pub fn Work.add_link(edit self, trade: Trade, from: Spot, to: Spot) {
     if later.includes(old self) and later.laid_between(from, to) == trade { later.includes(self) }
   }
 
-  claim every owner: Trade, spot: Spot, axis: Axis {
-    @runs(owner, spot, axis)
-      == ((old self).runs(owner, spot, axis)
-        or (owner == trade and (spot == from or spot == to) and axis == from.axis_to(to)))
-  }
-
-  claim if (old self).stud_to_drill(from) is none {
-    every stud: Stud {
-      @holes(stud) == (old self).holes(stud) + Int((old self).stud_to_drill(to) == stud)
-    }
-  }
+  claim @gains_link(old self, trade, from, to)
 
   spec before = self
   @links[link_between(from, to)] = trade
