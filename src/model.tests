@@ -1,12 +1,16 @@
 // Plays whole games against a slow, plain model of the rules. The model adds a piece's steps to a
 // list, and then looks over the whole list for anything that's forbidden.
+import arrays
 import random
 import ./deal
 import ./game { Game, View }
 import ./grid { Piece, Spot }
 import ./helpers { random_piece, spot }
+import ./job { Job, Status }
 import ./route
 import ./work { Trade }
+
+const stud_columns = [3, 7, 11, 15]
 
 data Step { trade: Trade, from: Spot, to: Spot }
 
@@ -19,10 +23,15 @@ fn hub(trade: Trade) -> Spot {
 
 fn Step.is_level(self) -> Bool { @from.row == @to.row }
 
-fn Model.is_legal(self) -> Bool {
-  for stud, column in [3, 7, 11, 15] {
-    inside = @steps.filter(step => step.from.column == column)
-    if Set.of(inside.map(step => step.from)).size > @allowances[stud] { return false }
+fn Model.holes_in(self, column: Int) -> Int {
+  Set.of(@steps.filter_map(step => if step.from.column == column { step.from } else { none })).size
+}
+
+// Each rule is about a single column.
+fn Model.is_legal_in(self, column: Int) -> Bool {
+  inside = @steps.filter(step => step.from.column == column)
+  if stud_columns.find(column) is some(stud) {
+    if @holes_in(column) > @allowances[stud] { return false }
     if inside.any(
       a => not a.is_level() or inside.any(b => a.from == b.from and a.trade != b.trade)
     ) {
@@ -30,19 +39,22 @@ fn Model.is_legal(self) -> Bool {
     }
   }
 
-  for a in @steps {
+  for a in inside {
     if @fixtures.get(a.from) is some(owner) and owner != a.trade { return false }
-    if @steps.count(b => a.from == b.from and a.to == b.to) > 1 { return false }
+    if inside.count(b => a.from == b.from and a.to == b.to) > 1 { return false }
     is_joint = a.trade is :plumber
-      and @steps.any(b => b.trade is :plumber and b.from == a.from and b.is_level() != a.is_level())
-    if is_joint
-        and @steps.any(
-          b => b.trade is :electrician
-            and b.from.column == a.from.column
-            and b.from.row <= a.from.row
-        ) {
+      and inside.any(b => b.trade is :plumber and b.from == a.from and b.is_level() != a.is_level())
+    if is_joint and inside.any(b => b.trade is :electrician and b.from.row <= a.from.row) {
       return false
     }
+  }
+
+  true
+}
+
+fn Model.is_legal(self) -> Bool {
+  for column in 0..19 {
+    if not @is_legal_in(column) { return false }
   }
 
   true
@@ -81,6 +93,42 @@ fn Model.is_joined(self, trade: Trade, fixture: Spot) -> Bool {
   }
 
   joined.has(fixture)
+}
+
+// Where an attempt has got to, which way it came, and how many holes each stud then has.
+data Attempt { spot: Spot, is_level: Bool, holes: [Int; 4] }
+
+// Tries to lay the rest of a path to the hub, and takes each step out again afterward.
+fn Model.can_finish(edit self, trade: Trade, from: Spot, edit tried: Set<Attempt>) -> Bool {
+  goal = hub(trade)
+  if from == goal { return true }
+  around = [(-1, 0), (1, 0), (0, -1), (0, 1)].filter_map(
+    ((across, up)) => grid.spot_at(from.column + across, from.row + up)
+  )
+  for to in around.sorted_by(to => to.distance_to(goal)) {
+    if trade is :plumber and to.row > from.row { continue }
+    step = Step { trade, from, to }
+    step_count = @steps.size
+    if not @steps.has(step) { @steps.extend([step, Step { trade, from: to, to: from }]) }
+    is_finished = @is_legal_in(from.column)
+      and @is_legal_in(to.column)
+      and tried.add(Attempt {
+        spot: to,
+        is_level: step.is_level(),
+        holes: arrays.map(stud_columns, column => @holes_in(column)),
+      })
+      and @can_finish(trade, to, edit tried)
+    @steps.truncate(step_count)
+    if is_finished { return true }
+  }
+
+  false
+}
+
+fn Model.status_of(self, job: Job) -> Status {
+  if @is_joined(job.trade, job.fixture) { return :done }
+  var scratch = copy self, tried = Set<Attempt>()
+  if scratch.can_finish(job.trade, job.fixture, edit tried) { :open } else { :lost }
 }
 
 // The next step along a route for one of the player's open jobs.
@@ -124,7 +172,9 @@ test "whole games agree with the model" {
 
 fn expect_jobs_agree(model: Model, before: View, after: View) {
   for each in after.jobs {
-    expect (each.status is :done) == model.is_joined(each.job.trade, each.job.fixture)
+    // The model's search for a lost job is slow, so it isn't repeated.
+    if each.status is :lost and before.jobs.has(each) { continue }
+    expect each.status == model.status_of(each.job)
   }
 
   // A job that's done or lost stays that way.
