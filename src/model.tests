@@ -3,7 +3,7 @@
 import arrays
 import random
 import ./deal
-import ./game { Game, View }
+import ./game { Ending, Game, Move, TrackedJob, View }
 import ./grid { Piece, Spot }
 import ./helpers { random_piece, spot }
 import ./job { Job, Status }
@@ -131,6 +131,83 @@ fn Model.status_of(self, job: Job) -> Status {
   if scratch.can_finish(job.trade, job.fixture, edit tried) { :open } else { :lost }
 }
 
+// The model of a game keeps its whole history, and reads the result from that.
+data Turn { trade: Trade, move: Move, statuses: List<Status> }
+data History { jobs: List<Job>, turns: List<Turn> = [] }
+
+fn History.record(edit self, trade: Trade, move: Move, model: Model) {
+  statuses = List.filled_by(@jobs.size, i => {
+    // The search for a lost job is slow, so it isn't repeated.
+    was_lost = @turns.any(turn => turn.statuses[i] is :lost)
+    if was_lost and not model.is_joined(@jobs[i].trade, @jobs[i].fixture) {
+      Status.lost
+    } else {
+      model.status_of(@jobs[i])
+    }
+  })
+
+  @turns.push(Turn { trade, move, statuses })
+}
+
+fn History.latest(self) -> Turn { @turns.last() else panic("nobody has moved") }
+
+fn History.score_after(self, turn: Turn, trade: Trade) -> Int {
+  var score = 0
+  for i, each in @jobs {
+    is_far = each.fixture.column < stud_columns[0] or each.fixture.column > stud_columns[3]
+    if each.trade == trade and turn.statuses[i] is :done {
+      score += if is_far { 3 } else { 2 }
+    }
+  }
+
+  score
+}
+
+fn History.score(self, trade: Trade) -> Int { @score_after(@latest(), trade) }
+
+fn History.ending(self) -> Ending? {
+  last = @latest()
+  if last.move is :resign { return :resigned(last.trade) }
+  if not last.statuses.has(:open) { return :no_open_jobs }
+  if @turns.last_items(2).count(turn => turn.move is :pass) == 2 { :both_passed } else { none }
+}
+
+// Whoever was first to have the best score, unless somebody resigned.
+fn History.leader(self) -> Trade? {
+  if @latest().move is :resign {
+    return Trade.all.first_where(trade => trade != @latest().trade)
+  }
+
+  best = max(@score(:plumber), @score(:electrician))
+  if best == 0 { return none }
+  first = try @turns.first_where(turn => Trade.all.any(trade => @score_after(turn, trade) == best))
+  Trade.all.first_where(trade => @score_after(first, trade) == best)
+}
+
+fn expect_views_agree(history: History, duel: Game) {
+  for viewer in Trade.all {
+    view = duel.view(viewer)
+    expect view.ending == history.ending() and view.leader == history.leader()
+    expect Trade.all.all(trade => view.score(trade) == history.score(trade))
+    expect view.turn != history.latest().trade
+
+    var shown = List<TrackedJob>()
+    for i, each in history.jobs {
+      status = history.latest().statuses[i]
+      if each.trade == viewer or status is :done or history.ending() is not none {
+        shown.push(TrackedJob { job: each, status })
+      }
+    }
+
+    expect view.jobs == shown
+  }
+
+  // A job that's done or lost stays that way.
+  if history.turns.last_items(2) is [before, after] {
+    for i, status in before.statuses { expect status is :open or after.statuses[i] == status }
+  }
+}
+
 // The next step along a route for one of the player's open jobs.
 fn useful_piece(view: View) -> Piece? {
   wanted = try view.jobs.first_where(each => each.status is :open)
@@ -144,39 +221,58 @@ fn useful_piece(view: View) -> Piece? {
   panic("an open job has something left to lay")
 }
 
-test "whole games agree with the model" {
-  seed = each(0..40)
+// The chances that each try is a useful piece, a pass or a resignation. The rest are random pieces.
+table Style | useful: F64 | pass: F64 | resign: F64 {
+  aimless   | 0.05        | 0.001     | 0.0
+  eager     | 0.6         | 0.02      | 0.0
+  restless  | 0.3         | 0.06      | 0.004
+}
+
+// Plays a game to its end, and compares it with the model after every move.
+fn play_against_model(seed: Int, style: Style) -> History {
   dealt = deal.from_seed(seed)
-  var duel = Game(dealt), rng = random.new(seed)
+  var duel = Game(dealt), rng = random.new(seed), history = History { jobs: dealt.jobs }
   var model = Model { allowances: dealt.wall.allowances, fixtures: dealt.wall.fixtures }
   for trade in Trade.all { model.fixtures[hub(trade)] = trade }
 
   while duel.ending() is none {
-    trade = duel.view(:plumber).turn
-    useful = if rng.chance(0.05) { useful_piece(duel.view(trade)) } else { none }
-    piece = useful else random_piece(edit rng)
-    before = duel
-    if model.with_piece(trade, piece) is some(next) {
-      duel.play(trade, :lay(piece))
-      model = next
-      for viewer in Trade.all {
-        expect_jobs_agree(model, before.view(viewer), duel.view(viewer))
-      }
-    } else {
-      expect useful is none
-      expect duel.play(trade, :lay(piece)) fails :blocked(_)
-      if rng.chance(0.001) { duel.play(trade, :pass) }  // A player may be boxed in.
+    var trade: Trade = if history.turns.size % 2 == 0 { :plumber } else { :electrician }
+    useful = if rng.chance(style.useful) { useful_piece(duel.view(trade)) } else { none }
+    var move: Move = :lay(useful else random_piece(edit rng))
+    if rng.chance(style.pass) { move = :pass }
+    if rng.chance(style.resign) {
+      move = :resign
+      if rng.chance(0.5) { trade = trade.rival() }
     }
+
+    if move is :lay(piece) {
+      model = model.with_piece(trade, piece) else {
+        expect useful is none
+        expect duel.play(trade, move) fails :blocked(_)
+        continue
+      }
+    }
+
+    duel.play(trade, move)
+    history.record(trade, move, model)
+    expect_views_agree(history, duel)
   }
+
+  history
 }
 
-fn expect_jobs_agree(model: Model, before: View, after: View) {
-  for each in after.jobs {
-    // The model's search for a lost job is slow, so it isn't repeated.
-    if each.status is :lost and before.jobs.has(each) { continue }
-    expect each.status == model.status_of(each.job)
-  }
+test "whole games agree with the model" { _ = play_against_model(each(0..40), each(Style.all)) }
 
-  // A job that's done or lost stays that way.
-  expect before.jobs.all(each => each.status is :open or after.jobs.has(each))
+test "the games against the model end in every way" {
+  games = List.filled_by(
+    80,
+    seed => play_against_model(seed / 2, if seed % 2 == 0 { :eager } else { :restless }),
+  )
+  expect Set.of(games.map(history => history.ending())).size == 4  // Either trade may resign.
+
+  played_out = games.filter(history => history.ending() is not some(:resigned(_)))
+  results = played_out.map(
+    history => (history.leader(), history.score(:plumber) == history.score(:electrician))
+  )
+  expect Set.of(results).size == 5  // a draw, and each trade's wins on points and on a tie
 }
