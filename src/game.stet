@@ -8,7 +8,7 @@ import ./route
 import ./wall { Obstacle, Wall }
 import ./work { Trade }
 
-part proofs/game
+part proofs/game, proofs/secrecy
 
 pub type Move = lay(Piece) | pass | resign
 pub type Refusal = game_over | not_your_turn | blocked(Obstacle)
@@ -173,6 +173,13 @@ pub fn Game.play(edit self, trade: Trade, move: Move) fails Refusal {
   }
 
   @turn = trade.rival()
+}
+
+// The game as it would be after the move.
+pub fn Game.after(self, trade: Trade, move: Move) -> Game fails Refusal {
+  var next = self
+  next.play(trade, move)
+  next
 }
 
 // All that one player may know.

@@ -125,8 +125,7 @@ pub fn Lobby.play(edit self, edit tx: Tx, mover: PlayerId, move: Move) {
   :playing(own) =
     @players.at(mover).place else return @refuse(edit tx, mover, "you aren't in a game")
   before = copy @games.at(own.game)
-  var after = before
-  after.play(own.trade, move) catch refusal {
+  after = before.after(own.trade, move) catch refusal {
     return @refuse(edit tx, mover, report.refusal(own.trade, refusal))
   }
 

@@ -1,0 +1,80 @@
+// Why nothing about a game gives away the rival's unfinished jobs. It compares "twins": two games
+// that differ only in those jobs.
+part of game
+
+// The jobs that the viewer may know of: their own, and those that are finished.
+pub spec fn Game.known_jobs(self, viewer: Trade) -> [Job] {
+  @jobs.filter(each => each.job.trade == viewer or each.status is :done).map(each => each.job)
+}
+
+pub spec fn Game.may_be_twin_of(self, other: Game, viewer: Trade) -> Bool {
+  @ending() is none and other.ending() is none and @known_jobs(viewer) == other.known_jobs(viewer)
+}
+
+// Whether two games are both still going, and differ only in the rival's unfinished jobs.
+pub spec fn Game.is_twin_of(self, other: Game, viewer: Trade) -> Bool {
+  @may_be_twin_of(other, viewer)
+    and identical(@wall, other.wall)
+    and @turn == other.turn
+    and @passes_in_a_row == other.passes_in_a_row
+    and @leader() == other.leader()
+}
+
+// A player's whole view is the same, whichever of the rival's unfinished fixtures are jobs.
+pub proof fn twins_look_the_same(a: Game, b: Game, viewer: Trade) {
+  require a.is_twin_of(b, viewer)
+  claim identical(a.view(viewer), b.view(viewer))
+
+  known_jobs_stand_alike(a, b, viewer)
+}
+
+// Games on the same wall start as twins, if the viewer has the same jobs in both.
+pub proof fn games_start_as_twins(a: Deal, b: Deal, viewer: Trade) {
+  require identical(a.wall, b.wall)
+  claim if Game(a) returns first
+      and Game(b) returns second
+      and first.may_be_twin_of(second, viewer) {
+    first.is_twin_of(second, viewer)
+  }
+
+  if Game(a) returns first and Game(b) returns second and first.may_be_twin_of(second, viewer) {
+    known_jobs_stand_alike(first, second, viewer)
+  }
+}
+
+// Twins accept the same moves, refuse the rest for the same reasons, and stay twins until one of
+// them ends or the rival finishes a job that the other lacks.
+pub proof fn twins_stay_twins(a: Game, b: Game, viewer: Trade, mover: Trade, move: Move) {
+  require a.is_twin_of(b, viewer)
+  claim if a.after(mover, move) fails refusal { b.after(mover, move) fails refusal }
+  claim if b.after(mover, move) fails refusal { a.after(mover, move) fails refusal }
+  claim if a.after(mover, move) returns first
+      and b.after(mover, move) returns second
+      and first.may_be_twin_of(second, viewer) {
+    first.is_twin_of(second, viewer)
+  }
+
+  if a.after(mover, move) returns first
+      and b.after(mover, move) returns second
+      and first.may_be_twin_of(second, viewer) {
+    known_jobs_stand_alike(first, second, viewer)
+  }
+}
+
+proof fn known_jobs_stand_alike(a: Game, b: Game, viewer: Trade) {
+  require identical(a.wall, b.wall), a.known_jobs(viewer) == b.known_jobs(viewer)
+
+  spec first = a.jobs.filter(each => each.job.trade == viewer or each.status is :done)
+  spec second = b.jobs.filter(each => each.job.trade == viewer or each.status is :done)
+  claim first == second
+  claim every trade: Trade { a.earned(trade) == b.earned(trade) }
+
+  prove first.size == second.size
+  prove every i in 0..first.size {
+    first[i].job == second[i].job and first[i].is_true_of(a.wall) and second[i].is_true_of(a.wall)
+  }
+
+  prove first == second
+  prove every trade: Trade { a.earned(trade) == score(first, trade) }
+  prove every trade: Trade { b.earned(trade) == score(second, trade) }
+}
