@@ -175,11 +175,13 @@ pub fn Game.play(edit self, trade: Trade, move: Move) fails Refusal {
   @turn = trade.rival()
 }
 
-// The game as it would be after the move.
-pub fn Game.after(self, trade: Trade, move: Move) -> Game fails Refusal {
+pub type Outcome = played(Game) | refused(Refusal)
+
+// What the move would lead to, as one value that a claim can compare.
+pub fn Game.outcome_of(self, trade: Trade, move: Move) -> Outcome {
   var next = self
-  next.play(trade, move)
-  next
+  next.play(trade, move) catch refusal { return :refused(refusal) }
+  :played(next)
 }
 
 // All that one player may know.

@@ -3,10 +3,13 @@
 import shared_state { SharedState, Table, Tx, Visitor }
 import tasks
 import ./deal
-import ./game { Game, Move }
+import ./game { Game, Move, Refusal }
 import ./report
 import ./work { Trade }
 
+part proofs/outbox, proofs/lobby
+
+const already_playing = "you're already in a game"
 const output_added = tasks.Notify.new()
 
 pub shared port Shared = SharedState<Lobby>
@@ -42,17 +45,25 @@ pub fn new(fixed_seed: Int?) -> SharedState<Lobby> {
 pub fn output_signal(id: PlayerId) -> tasks.Notify { output_added.derive(id.number) }
 
 pub fn Lobby.tell(edit self, edit tx: Tx, id: PlayerId, text: Str) {
+  claim @has_only_told(old self, id, text)
+
   @players.at_to_edit(id).outbox.add(text)
   tx.wake_all(output_signal(id))
 }
 
 pub fn Lobby.refuse(edit self, edit tx: Tx, id: PlayerId, reason: Str) {
-  @tell(edit tx, id, "Sorry, {reason}.\n")
+  claim @has_only_told(old self, id, apology(reason))
+
+  @tell(edit tx, id, apology(reason))
 }
+
+fn apology(reason: Str) -> Text { "Sorry, {reason}.\n" }
 
 pub fn Lobby.has_output(self, id: PlayerId) -> Bool { not @players.at(id).outbox.is_empty() }
 
 pub fn Lobby.take_output(edit self, id: PlayerId) -> Text {
+  claim result.bytes == (old self).outbox_of(id) and @outbox_of(id).is_empty()
+
   replace(edit @players.at_to_edit(id).outbox, "")
 }
 
@@ -77,10 +88,14 @@ pub fn Lobby.leave(edit self, edit tx: Tx, id: PlayerId) {
 
 // A player who is already waiting moves to the new room.
 pub fn Lobby.join(edit self, edit tx: Tx, id: PlayerId, room: Str) {
+  claim if (old self).seat_of(id) is not none {
+    @has_only_told(old self, id, apology(already_playing))
+  }
+
   match @players.at(id).place {
     :idle => {}
     :waiting(old_room) => @waiting.remove(old_room)
-    :playing(_) => return @refuse(edit tx, id, "you're already in a game")
+    :playing(_) => return @refuse(edit tx, id, already_playing)
   }
 
   if @waiting.get(room) is some(host) {
@@ -94,6 +109,13 @@ pub fn Lobby.join(edit self, edit tx: Tx, id: PlayerId, room: Str) {
 }
 
 fn Lobby.start_game(edit self, edit tx: Tx, plumber: PlayerId, electrician: PlayerId) {
+  // Each gets a trade of their own, and is shown only that trade's view.
+  claim if plumber != electrician {
+    @are_rivals(plumber, electrician)
+      and @has_welcomed(old self, plumber, :plumber)
+      and @has_welcomed(old self, electrician, :electrician)
+  }
+
   duel = Game(deal.from_seed(@fixed_seed else Random.below(Int.max_value())))
   for (id, seat) in both_seats(plumber, Seat {
     trade: :plumber,
@@ -112,27 +134,46 @@ fn both_seats(id: PlayerId, seat: Seat) -> [(PlayerId, Seat); 2] {
 }
 
 pub fn Lobby.look(edit self, edit tx: Tx, id: PlayerId) {
-  text: Text = match @players.at(id).place {
+  claim (old self).surroundings(id) returns _
+  claim @has_only_told(old self, id, (old self).surroundings(id))
+
+  @tell(edit tx, id, @surroundings(id))
+}
+
+fn Lobby.surroundings(self, id: PlayerId) -> Text {
+  match @players.at(id).place {
     :idle => "Type \"join\" to start a game.\n"
     :waiting(_) => "Waiting for someone to join you.\n"
     :playing(seat) => report.screen(@games.at(seat.game).view(seat.trade))
   }
-
-  @tell(edit tx, id, text)
 }
 
 pub fn Lobby.play(edit self, edit tx: Tx, mover: PlayerId, move: Move) {
+  // A refusal goes to the mover alone, and each player is told of a move from their own views.
+  claim @has_reported(old self, mover, move)
+
+  // Nobody else hears of it.
+  claim every other: PlayerId {
+    other == mover
+      or other == (old self).seat_of(mover)?.rival
+      or identical(@players.get(other), (old @players).get(other))
+  }
+
   :playing(own) =
     @players.at(mover).place else return @refuse(edit tx, mover, "you aren't in a game")
   before = copy @games.at(own.game)
-  after = before.after(own.trade, move) catch refusal {
-    return @refuse(edit tx, mover, report.refusal(own.trade, refusal))
+  after = match before.outcome_of(own.trade, move) {
+    :played(duel) => duel
+    :refused(refusal) => return @refuse(edit tx, mover, report.refusal(own.trade, refusal))
   }
 
   is_over = after.ending() is not none
-  for (id, seat) in both_seats(mover, own) {
-    news = report.after_move(own.trade, move, before.view(seat.trade), after.view(seat.trade))
-    @tell(edit tx, id, news)
+  for at, (id, seat) in both_seats(mover, own) {
+    invariant if is_over {
+      (at < 1 or @seat_of(mover) is none) and (at < 2 or @seat_of(own.rival) is none)
+    }
+
+    @tell(edit tx, id, news_for(seat.trade, own.trade, move, before, after))
     if is_over {
       @players.at_to_edit(id).place = :idle
       @look(edit tx, id)
@@ -140,4 +181,8 @@ pub fn Lobby.play(edit self, edit tx: Tx, mover: PlayerId, move: Move) {
   }
 
   if is_over { @games.remove(own.game) } else { @games.put(own.game, after) }
+}
+
+fn news_for(viewer: Trade, mover: Trade, move: Move, before: Game, after: Game) -> Text {
+  report.after_move(mover, move, before.view(viewer), after.view(viewer))
 }

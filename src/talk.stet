@@ -6,6 +6,8 @@ import server/listener
 import ./command
 import ./lobby { Lobby, PlayerId, Shared }
 
+part proofs/talk
+
 const max_line_size = 1024
 const patience = 10m  // long enough to read the rules
 const help: Str = embed "help.txt"

@@ -13,6 +13,7 @@ pub spec fn Game.may_be_twin_of(self, other: Game, viewer: Trade) -> Bool {
 
 // Whether two games are both still going, and differ only in the rival's unfinished jobs.
 pub spec fn Game.is_twin_of(self, other: Game, viewer: Trade) -> Bool {
+  opaque
   @may_be_twin_of(other, viewer)
     and identical(@wall, other.wall)
     and @turn == other.turn
@@ -46,16 +47,15 @@ pub proof fn games_start_as_twins(a: Deal, b: Deal, viewer: Trade) {
 // them ends or the rival finishes a job that the other lacks.
 pub proof fn twins_stay_twins(a: Game, b: Game, viewer: Trade, mover: Trade, move: Move) {
   require a.is_twin_of(b, viewer)
-  claim if a.after(mover, move) fails refusal { b.after(mover, move) fails refusal }
-  claim if b.after(mover, move) fails refusal { a.after(mover, move) fails refusal }
-  claim if a.after(mover, move) returns first
-      and b.after(mover, move) returns second
-      and first.may_be_twin_of(second, viewer) {
-    first.is_twin_of(second, viewer)
+  claim match (a.outcome_of(mover, move), b.outcome_of(mover, move)) {
+    (:refused(first), :refused(second)) => first == second
+    (:played(first), :played(second)) =>
+      not first.may_be_twin_of(second, viewer) or first.is_twin_of(second, viewer)
+    else => false
   }
 
-  if a.after(mover, move) returns first
-      and b.after(mover, move) returns second
+  if a.outcome_of(mover, move) returns :played(first)
+      and b.outcome_of(mover, move) returns :played(second)
       and first.may_be_twin_of(second, viewer) {
     known_jobs_stand_alike(first, second, viewer)
   }
