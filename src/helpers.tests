@@ -1,6 +1,8 @@
 // Shorthand that the other tests share.
 import random
+import ./game { View }
 import ./grid { Piece, Spot }
+import ./route
 import ./wall { Wall }
 import ./work { Trade }
 
@@ -27,4 +29,17 @@ pub fn random_piece(edit rng: random.Rng) -> Piece {
     to = grid.spot_at(from.column + across, from.row + up) else continue
     if to != from { return Piece { from, to } }
   }
+}
+
+// The next step along a route for one of the player's open jobs.
+pub fn useful_piece(view: View) -> Piece? {
+  wanted = try view.jobs.first_where(each => each.status is :open)
+  spots =
+    route.find(view.wall, view.viewer, wanted.job.fixture) else panic("an open job has a route")
+  for i in reverse 1..spots.size {
+    piece = Piece { from: spots[i], to: spots[i - 1] }
+    if view.wall.work.laid_between(piece.from, piece.to) is none { return piece }
+  }
+
+  panic("an open job has something left to lay")
 }

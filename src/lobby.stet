@@ -2,7 +2,7 @@
 // told. A change runs on a draft, so a panic in one leaves the other games as they were.
 import shared_state { SharedState, Table, Tx, Visitor }
 import tasks
-import ./deal
+import ./deal { Deal }
 import ./game { Game, Move, Refusal }
 import ./report
 import ./work { Trade }
@@ -24,7 +24,7 @@ data Seat { trade: Trade, game: PlayerId, rival: PlayerId }
 data Player { place: Place = :idle, outbox: Text = "" }
 
 pub type Lobby {
-  fixed_seed: Int?,
+  fixed_deal: Frozen<Deal>?,  // It's frozen so that a change doesn't copy it.
   arrivals: Int = 0,
   players: Table<PlayerId, Player> = Table(),
   waiting: Table<Text, PlayerId> = Table(),  // by room, where "" is the room for strangers
@@ -37,8 +37,11 @@ fn Lobby.visit_tables(edit self, edit visitor: Visitor) {
   @games.visit(edit visitor)
 }
 
-pub fn new(fixed_seed: Int?) -> SharedState<Lobby> {
-  shared_state.new(Lobby { fixed_seed }, Lobby.visit_tables)
+pub fn new(fixed_deal: Deal?) -> SharedState<Lobby> {
+  shared_state.new(
+    Lobby { fixed_deal: fixed_deal.map(dealt => Frozen.of(dealt)) },
+    Lobby.visit_tables,
+  )
 }
 
 // Wakes a connection when there's something in its player's outbox.
@@ -116,7 +119,11 @@ fn Lobby.start_game(edit self, edit tx: Tx, plumber: PlayerId, electrician: Play
       and @has_welcomed(old self, electrician, :electrician)
   }
 
-  duel = Game(deal.from_seed(@fixed_seed else Random.below(Int.max_value())))
+  duel = match @fixed_deal {
+    some(dealt) => Game(dealt)
+    none => Game(deal.from_seed(Random.below(Int.max_value())))
+  }
+
   for (id, seat) in both_seats(plumber, Seat {
     trade: :plumber,
     game: plumber,

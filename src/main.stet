@@ -6,6 +6,7 @@ import cli
 import net
 import tasks
 import server/listener
+import ./deal { Deal }
 import ./lobby { Shared }
 import ./talk
 
@@ -17,7 +18,11 @@ data Options is cli.Cli {
 // The exit code is 2 for a bad option, and 1 for any other failure.
 fn main() {
   Options { listen: address, seed } = cli.read<Options>("pipes-and-wires")
-  with Shared = lobby.new(seed) {
+  serve(address, seed.map(deal.from_seed))
+}
+
+fn serve(address: net.Address, fixed_deal: Deal?) {
+  with Shared = lobby.new(fixed_deal) {
     has_listened = listener.serve(
       address.host,
       address.port,

@@ -1,13 +1,17 @@
 // These tests run the real main on a simulated network and clock.
+import random
 import tasks
 import server/scenarios { checkpoint, close, send_sigterm, wait, write_bytes }
+import ./game { Game, View }
+import ./helpers { random_piece, useful_piece }
+import ./job { Job }
+import ./work { Trade }
 
+const arguments: [Str] = ["--listen", "127.0.0.1:8090"]
 const invitation = "Type \"join\" to start a game.\n"
 const too_quiet = "You've been quiet for too long. Goodbye.\n"
 
-fn with_server(scenario: fn()) {
-  scenarios.run(main, settings: ["--listen", "127.0.0.1:8090"], scenario)
-}
+fn with_server(scenario: fn()) { scenarios.run(main, settings: arguments, scenario) }
 
 // Sends text on the named connection, which stays open, and returns what arrives within a second.
 fn send(connection: Str, text: Str) -> Text {
@@ -75,6 +79,108 @@ test "each connection is only shown its own open jobs" with scenarios {
     expect heard["bob"].count("[O]") == 12 and not heard["bob"].contains("[S]")
     expect heard.all((_, text) => text.count("(open)") == 12)
   })
+}
+
+data Typed { trade: Trade, line: Text }
+
+// The lines of a whole game, with mistakes and moves out of turn, apart from the move that ends it.
+fn lines_of_game(dealt: Deal, seed: Int) -> (List<Typed>, Game) {
+  var duel = Game(dealt), rng = random.new(seed)
+  var lines = Trade.all.map(trade => Typed { trade, line: "join" })
+  loop {
+    turn = duel.view(:plumber).turn
+    trade = if rng.chance(0.1) { turn.rival() } else { turn }
+    if rng.chance(0.1) {
+      lines.push(Typed { trade, line: rng.choice(["look", "join", "qiut"]) else "" })
+      continue
+    }
+
+    useful = if rng.chance(0.7) { useful_piece(duel.view(trade)) } else { none }
+    piece = useful else random_piece(edit rng)
+    is_pass = rng.chance(0.03)
+    if duel.outcome_of(trade, if is_pass { :pass } else { :lay(piece) }) is :played(next) {
+      if next.ending() is not none { return (lines, duel) }
+      duel = next
+    }
+
+    lines.push(Typed { trade, line: if is_pass { "pass" } else { "{piece.from} {piece.to}" } })
+  }
+}
+
+// Swaps the rival's unfinished jobs for other unfinished fixtures, as far as there are any.
+fn twin_deal(dealt: Deal, last: View) -> Deal {
+  rival = last.viewer.rival()
+  var spares = dealt.wall.fixtures
+    .map((fixture, trade) => Job { trade, fixture })
+    .filter(
+      each => each.trade == rival
+        and not dealt.jobs.has(each)
+        and each.status_on(last.wall) is not :done
+    )
+  var twin = copy dealt
+  for edit each in twin.jobs {
+    if each.trade == rival and each.status_on(last.wall) is not :done {
+      each = spares.pop() else each
+    }
+  }
+
+  twin
+}
+
+// What one player is sent after each line, on a server that makes this deal.
+fn overhear(viewer: Trade, dealt: Deal, lines: [Typed]) -> List<Text> {
+  var heard = List<Text>()
+  scenarios.run(
+    () => {
+      serve(cli.read<Options>("test").listen, dealt)
+      0
+    },
+    settings: arguments,
+    () => {
+      for Typed { trade, line } in lines {
+        replies = Trade.all.map(each => send("{each}", if each == trade { "{line}\n" } else { "" }))
+        heard.push(replies[Int(viewer)] + receive("{viewer}"))
+      }
+    },
+  )
+  heard
+}
+
+test "a player is sent the same, whichever of the rival's unfinished fixtures are jobs"
+    with scenarios {
+  set_time_limit(120s)
+  viewer = each(Trade.all)
+  var compared = "", rivals_news = ""
+  for seed in 0..8 {
+    dealt = deal.from_seed(seed)
+    (lines, last) = lines_of_game(dealt, seed)
+    twin = twin_deal(dealt, last.view(viewer))
+    heard = overhear(viewer, dealt, lines)
+    heard_in_twin = overhear(viewer, twin, lines)
+
+    // The twin ends sooner if its own jobs run out, and its end shows them.
+    count = heard_in_twin.find_where(text => text.contains("Game over")) else lines.size
+    expect heard[..count] == heard_in_twin[..count]
+    if twin.jobs != dealt.jobs {
+      compared.add(heard[..count].join(""))
+      rivals_news.add(overhear(viewer.rival(), dealt, lines[..count]).join(""))
+    }
+  }
+
+  // What was compared has jobs that were done and lost by each player, and several refusals.
+  rival = viewer.rival()
+  for text in [
+    "You joined",
+    "The {rival} joined",
+    "is lost",
+    "{rival}'s turn",
+    "one end has to be",
+    "already in a game",
+  ] {
+    expect compared.contains(text)
+  }
+
+  expect rivals_news.contains("is lost")
 }
 
 test "a blocked piece is explained to its player alone, who keeps the turn" with scenarios {

@@ -3,11 +3,10 @@
 import arrays
 import random
 import ./deal
-import ./game { Ending, Game, Move, TrackedJob, View }
+import ./game { Ending, Game, Move, TrackedJob }
 import ./grid { Piece, Spot }
-import ./helpers { random_piece, spot }
+import ./helpers { random_piece, spot, useful_piece }
 import ./job { Job, Status }
-import ./route
 import ./work { Trade }
 
 const stud_columns = [3, 7, 11, 15]
@@ -206,19 +205,6 @@ fn expect_views_agree(history: History, duel: Game) {
   if history.turns.last_items(2) is [before, after] {
     for i, status in before.statuses { expect status is :open or after.statuses[i] == status }
   }
-}
-
-// The next step along a route for one of the player's open jobs.
-fn useful_piece(view: View) -> Piece? {
-  wanted = try view.jobs.first_where(each => each.status is :open)
-  spots =
-    route.find(view.wall, view.viewer, wanted.job.fixture) else panic("an open job has a route")
-  for i in reverse 1..spots.size {
-    piece = Piece { from: spots[i], to: spots[i - 1] }
-    if view.wall.work.laid_between(piece.from, piece.to) is none { return piece }
-  }
-
-  panic("an open job has something left to lay")
 }
 
 // The chances that each try is a useful piece, a pass or a resignation. The rest are random pieces.
