@@ -229,6 +229,14 @@ test "a player who leaves loses, and the winner can play a new deal" with scenar
   })
 }
 
+test "quitting in the middle of a game loses it" with scenarios {
+  with_server(() => {
+    _ = start_game("ann", "bob")
+    expect send("ann", "quit\n") == "Goodbye.\n"
+    expect receive("bob").contains("the plumber walked off the job.\nYou win.\n")
+  })
+}
+
 test "nobody is paired with a player who has left" with scenarios {
   with_server(() => {
     _ = send("ann", "join\n")

@@ -1,0 +1,85 @@
+// The proofs about what a player is told suppose that rivals sit at the same game, and that nobody
+// else disturbs it. This compares the seating with a plain list, as players come and go.
+type Who = Int where 0 <= it < 5
+type Action = join | join_attic | pass | resign | reconnect
+
+data Pair { plumber: PlayerId, electrician: PlayerId, passes: Int = 0 }
+data Seating { waiting: List<(PlayerId, Text)> = [], pairs: List<Pair> = [] }
+
+fn Pair.has(self, id: PlayerId) -> Bool { id == @plumber or id == @electrician }
+
+fn Seating.join(edit self, id: PlayerId, room: Str) {
+  if @pairs.any(pair => pair.has(id)) { return }
+  @waiting.retain(each => each.0 != id)
+  if @waiting.find_where(each => each.1 == room) is some(at) {
+    @pairs.push(Pair { plumber: @waiting.remove(at).0, electrician: id })
+  } else {
+    @waiting.push((id, room))
+  }
+}
+
+fn Seating.pass(edit self, id: PlayerId) {
+  for edit pair in @pairs {
+    if id == if pair.passes == 0 { pair.plumber } else { pair.electrician } { pair.passes += 1 }
+  }
+
+  @pairs.retain(pair => pair.passes < 2)
+}
+
+fn Seating.place_of(self, id: PlayerId) -> Place {
+  if @waiting.first_where(each => each.0 == id) is some(each) { return :waiting(each.1) }
+  Pair { plumber, electrician, .. } = @pairs.first_where(pair => pair.has(id)) else return :idle
+  :playing(
+    if id == plumber {
+      Seat { trade: :plumber, game: plumber, rival: electrician }
+    } else {
+      Seat { trade: :electrician, game: plumber, rival: plumber }
+    }
+  )
+}
+
+test "players are seated as a plain list says, and only hear from their rivals" (
+  steps: List<(Who, Action)>,
+) {
+  var lobby = Lobby { fixed_deal: none }, tx = Tx.for_test(), seating = Seating {}
+  var ids = List.filled_by(5, _ => lobby.arrive())
+  for (who, action) in steps {
+    id = ids[who]
+    earlier_pairs = copy seating.pairs
+    match action {
+      :join | :join_attic => {
+        room = if action is :join { "" } else { "attic" }
+        lobby.join(edit tx, id, room)
+        seating.join(id, room)
+      }
+      :pass => {
+        lobby.play(edit tx, id, :pass)
+        seating.pass(id)
+      }
+      :resign => {
+        lobby.play(edit tx, id, :resign)
+        seating.pairs.retain(pair => not pair.has(id))
+      }
+      :reconnect => {
+        lobby.leave(edit tx, id)
+        ids[who] = lobby.arrive()
+        seating.pairs.retain(pair => not pair.has(id))
+        seating.waiting.retain(each => each.0 != id)
+      }
+    }
+
+    for each in ids {
+      expect lobby.players.at(each).place == seating.place_of(each)
+      is_rival = (earlier_pairs + seating.pairs).any(pair => pair.has(id) and pair.has(each))
+      expect lobby.take_output(each).is_empty() or each == id or is_rival
+    }
+
+    for pair in seating.pairs {
+      expect (lobby.games.at(pair.plumber).view(:plumber).turn is :plumber) == (pair.passes == 0)
+    }
+
+    // Nothing is kept for a game that has ended, or for a player who has gone.
+    expect lobby.games.size() == seating.pairs.size and lobby.players.size() == ids.size
+    expect lobby.waiting.size() == seating.waiting.size
+  }
+}
