@@ -56,8 +56,8 @@ pub fn open_job_can_be_finished(job: Job, wall: Wall) -> Bool fails nothing {
   spots = route.find(wall, job.trade, job.fixture) else return false
   var built = wall
   for i in reverse 1..spots.size {
-    invariant route.is_legal(built, job.trade, spots)
-    invariant is_laid_from(built, job.trade, spots, i)
+    // The route stays legal, and its end at the hub is laid.
+    invariant route.is_legal(built, job.trade, spots) and is_laid_from(built, job.trade, spots, i)
 
     if built.work.laid_between(spots[i - 1], spots[i]) == job.trade { continue }
     piece = grid.piece_between(spots[i], spots[i - 1]) else return false
@@ -68,7 +68,6 @@ pub fn open_job_can_be_finished(job: Job, wall: Wall) -> Bool fails nothing {
     built = later
   }
 
-  prove path.is_laid(built.work, job.trade, spots)
   job.status_on(built) is :done
 }
 

@@ -99,17 +99,7 @@ proof fn links_meet_at_a_turn(wall: Wall, sink: Spot, spots: [Spot], first: Int,
   require path.starts_path(:plumber, sink, spots), route.never_turns_over_wire(wall, spots)
   claim not meet_over_wire(wall, spots[first - 1], spots[first], spots[second - 1], spots[second])
 
-  if first < second {
-    never_rises(sink, spots, first, second - 1)
-    prove spots[first - 1].axis_to(spots[first]) == spots[first].axis_to(spots[first + 1])
-      or not wall.work.is_over_wire(spots[first])
-    prove spots[second - 2].axis_to(spots[second - 1]) == spots[second - 1].axis_to(spots[second])
-      or not wall.work.is_over_wire(spots[second - 1])
-    if first + 1 < second {
-      never_rises(sink, spots, first + 1, second - 1)
-      never_rises(sink, spots, first, second - 2)
-    }
-  }
+  if first + 1 < second { never_rises(sink, spots, first, second - 2) }
 }
 
 proof fn never_rises(sink: Spot, spots: [Spot], from: Int, to: Int) {
@@ -139,8 +129,4 @@ proof fn hole_is_paid_once(
     (later.work.stud_to_drill(spot) == stud)
       == (earlier.work.stud_to_drill(spot) == stud and spot != drilled)
   }
-
-  prove route.new_holes(later, spots, stud)
-      + spots.count(spot => spot == drilled and earlier.work.stud_to_drill(spot) == stud)
-    == route.new_holes(earlier, spots, stud)
 }

@@ -86,15 +86,9 @@ proof fn sides_stay_twins(
   if a.game is some(first) and b.game is some(second) {
     game.twins_look_the_same(first, second, viewer)
     game.twins_stay_twins(first, second, viewer, mover, move)
-    prove first.outcome_of(mover, move) returns _ and second.outcome_of(mover, move) returns _
     if first.outcome_of(mover, move) is :played(x)
         and second.outcome_of(mover, move) is :played(y) {
-      prove identical(later_a.game, some(x)) and identical(later_b.game, some(y))
-      prove x.may_be_twin_of(y, viewer)
-      prove x.is_twin_of(y, viewer)
       game.twins_look_the_same(x, y, viewer)
-      prove later_a.outbox == later_b.outbox
-      prove later_a.is_twin_of(later_b, viewer)
     }
   }
 }

@@ -69,12 +69,8 @@ proof fn known_jobs_stand_alike(a: Game, b: Game, viewer: Trade) {
   claim first == second
   claim every trade: Trade { a.earned(trade) == b.earned(trade) }
 
-  prove first.size == second.size
-  prove every i in 0..first.size {
-    first[i].job == second[i].job and first[i].is_true_of(a.wall) and second[i].is_true_of(a.wall)
+  // Only finished jobs score, and those are known.
+  prove every trade: Trade {
+    a.earned(trade) == score(first, trade) and b.earned(trade) == score(second, trade)
   }
-
-  prove first == second
-  prove every trade: Trade { a.earned(trade) == score(first, trade) }
-  prove every trade: Trade { b.earned(trade) == score(second, trade) }
 }
