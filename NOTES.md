@@ -5,6 +5,8 @@
 - May the plumber make a joint above a wire that is already laid? Here they may not, so the rule holds whoever came first, and a finished outlet is never spoiled.
 - May a pipe that climbs be laid at all? Here it may, for example to block, but no sink drains through it.
 - Who is told that a job is lost? Here only its owner is, until the game ends, since jobs are secret.
+- May the game's going on tell me something? Here it does: it ends once no job is open, so if none of mine is, I learn that my rival still has one, and can sometimes work out which.
+- Should the end of a game give a quiet player a fresh ten minutes? Here it doesn't, so someone who waited longer than that for the last move has to connect again to play another.
 
 ## Rules that must always hold
 1. No stud ever has more holes than its allowance.
@@ -12,7 +14,7 @@
 3. A sink counts only if its whole path to the drain never rises.
 4. No wire ever passes beneath a pipe joint.
 5. I score every job that I finish, and nothing else, and nobody can take a finished job away.
-6. My rival isn't shown a job of mine until I finish it or the game ends.
+6. My rival isn't shown a job of mine until I finish it or the game ends. While the game goes on, nothing that they're sent depends on which of my unfinished fixtures are jobs.
 7. We take turns, and a move that is refused changes nothing.
 
 ## Other rules that a player would notice

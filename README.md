@@ -46,24 +46,42 @@ Each player connects from a UTF-8 terminal with a line-by-line client, such as `
 For practice, `--seed NUMBER` deals every game the same wall and jobs. The screen above is the electrician's with `--seed 1`, after `J1 J4`, `J7 M7`, `J4 M4`, `M7 P7`, `M4 P4`, `J7 G7` and `M4 M5`.
 
 ## What's proved
-- No stud ever has more holes than its allowance.
-- No wire is ever at a pipe joint or beneath one.
-- A job is lost exactly when no legal route remains for it on the current wall. Whatever is laid afterward, a lost job can't be finished.
-- A job is done exactly when its owner's work joins it to the drain or the panel, and for a sink, by a path that never rises. It then stays done, and a score counts just those jobs.
+The wall:
+- No stud ever has more holes than its allowance, which is two for an outer stud, and two or three for an inner one.
+- No wire is ever at a pipe joint or beneath one. Nobody's work touches their rival's fixtures, runs up a stud or shares a hole.
+- A piece is accepted exactly when it starts from its player's own work, nothing lies along it, and the wall would still keep those rules. It's laid just where it was asked for, as that player's work. A pass or a resignation lays nothing.
+
+Jobs:
+- A job is lost exactly when no legal route remains for it on the current wall. Whatever is laid afterward, a lost job can't be finished. An open one can be, by pieces that the wall accepts, if nothing else is laid meanwhile.
+- A job is done exactly when its owner's work joins it to the drain or the panel, and for a sink, by a path that never rises. It then stays done, and a score counts just those jobs. Each is worth one point, and one more for each stud that it's behind.
+
+The game:
+- The plumber starts, and the players alternate. A move is refused exactly when the game is over, it's a piece or a pass out of turn, or the wall doesn't accept it. A refused move changes nothing.
+- The game ends exactly when someone resigns, no job is open, or two passes come in a row.
+- Whoever resigns loses. Otherwise the higher score wins, and drawing level doesn't take the lead, so a tie goes to whoever got there first.
+
+Secrets:
 - Until the game ends, a player's view of it has none of the rival's unfinished jobs.
-- Nobody lays a piece or passes out of turn, or after the end, and a refused move changes nothing.
+- Whatever either player types, the screens, news and refusals that are queued for a player are the same whichever of the rival's unfinished fixtures are jobs. That's so for as long as the game would still be going with either set of jobs. Nobody but the two players is told of a move.
+
+## Where the proofs stop
+- They cover calls that return, and don't rule out a panic or a search that never ends.
+- The rules of play are proved of the game. That a typed line reaches it as the right move, and that a screen says what the game holds, are only tested.
+- Secrecy is proved a line at a time, for two players who are seated as rivals, as they're proved to be when their game starts. That other people's commands leave that game alone, and that what's queued goes out on the right connection, are only tested. So is the deal's even choice of jobs. Nothing checks what the time that a reply takes might give away.
 
 ## What's only tested
-- Every legal piece is accepted and laid where it was asked for, and an open job's route can really be laid. Whole games are compared with a plain model of the rules.
-- The deal, what a job is worth, when the game ends and who wins.
-- Reading commands, drawing and wording a view, and sending it to the right player.
-- Pairing, leaving, players who act at once, shutting down, and 200 games at a time on real sockets.
+- Whole games are compared with a plain model, which has its own idea of legal pieces, lost jobs, scores, endings and winners.
+- Whole games are played twice over simulated connections, with other secret jobs, and a player has to be sent the same bytes until one ends.
+- Where the fixtures are, which are jobs, and that all are open at the start.
+- Reading commands, a piece's shape, and drawing and wording a view, including the last screen.
+- Pairing, leaving, players who act at once, the time limits, the longest line, shutting down, and 200 games at a time on real sockets.
 
 Indexes, ranges and the lobby's lookups are checked at run time. If one fails, that command is undone and its connection ends.
 
 ## The code
 In src/, from the bottom up:
 - `grid`, `work` and `wall` have the geometry, what has been laid, and what may be laid.
-- `path`, `route` and `job` decide whether a job is done or lost, with their lemmas in src/proofs/.
+- `path`, `route` and `job` decide whether a job is done or lost.
 - `deal` and `game` run one duel, and `drawing` and `report` show it to a player.
 - `command`, `lobby`, `talk` and `main` are the server.
+- proofs/ has their lemmas. The proof of secrecy runs through its `secrecy`, `outbox`, `lobby` and `talk`, in that order.
