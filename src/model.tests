@@ -1,6 +1,5 @@
 // Plays whole games against a slow, plain model of the rules. The model adds a piece's steps to a
 // list, and then looks over the whole list for anything that's forbidden.
-import arrays
 import random
 import ./deal
 import ./game { Ending, Game, Move, TrackedJob }
@@ -95,7 +94,7 @@ fn Model.is_joined(self, trade: Trade, fixture: Spot) -> Bool {
 }
 
 // Where an attempt has got to, which way it came, and how many holes each stud then has.
-data Attempt { spot: Spot, is_level: Bool, holes: [Int; 4] }
+data Attempt { spot: Spot, is_level: Bool, holes: List<Int> }
 
 // Tries to lay the rest of a path to the hub, and takes each step out again afterward.
 fn Model.can_finish(edit self, trade: Trade, from: Spot, edit tried: Set<Attempt>) -> Bool {
@@ -114,7 +113,7 @@ fn Model.can_finish(edit self, trade: Trade, from: Spot, edit tried: Set<Attempt
       and tried.add(Attempt {
         spot: to,
         is_level: step.is_level(),
-        holes: arrays.map(stud_columns, column => @holes_in(column)),
+        holes: stud_columns.map(column => @holes_in(column)),
       })
       and @can_finish(trade, to, edit tried)
     @steps.truncate(step_count)
