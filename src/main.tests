@@ -10,6 +10,7 @@ import ./work { Trade }
 const arguments: [Str] = ["--listen", "127.0.0.1:8090"]
 const invitation = "Type \"join\" to start a game.\n"
 const too_quiet = "You've been quiet for too long. Goodbye.\n"
+const shutting_down = "The server is shutting down. Goodbye.\n"
 
 fn with_server(scenario: fn()) { scenarios.run(main, settings: arguments, scenario) }
 
@@ -286,7 +287,29 @@ test "a shutdown isn't reported as a resignation" with scenarios {
       tasks.map(["ann", "bob"], name => receive(name))
     })
 
-    expect heard.all(text => text == "The server is shutting down. Goodbye.\n")
+    expect heard.all(text => text == shutting_down)
+  })
+}
+
+// Runs the scenario half a second after SIGTERM. The server is still there if anyone is in the
+// middle of a line, since it gives them a few seconds to finish.
+fn during_shutdown(scenario: concurrent fn()) {
+  _ = tasks.all(send_sigterm, () => {
+    _ = tasks.sleep(500ms)
+    scenario()
+  })
+}
+
+test "a move during a shutdown doesn't hand the game to a rival who is typing" with scenarios {
+  with_server(() => {
+    _ = start_game("ann", "bob")
+    _ = send("bob", "lay J7")
+    during_shutdown(() => {
+      expect send("ann", "J1 J2\n").ends_with("Waiting for the electrician.\n{shutting_down}")
+    })
+
+    heard = receive("bob")
+    expect not heard.contains("Game over") and heard.ends_with(shutting_down)
   })
 }
 
