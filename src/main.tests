@@ -1,7 +1,7 @@
 // These tests run the real main on a simulated network and clock.
 import random
 import tasks
-import server/scenarios { checkpoint, close, send_sigterm, wait, write_bytes }
+import server/scenarios { checkpoint, close, send_sigterm, wait, write_bytes, write_bytes_until }
 import ./game { Game, View }
 import ./helpers { random_piece, useful_piece }
 import ./job { Job }
@@ -310,6 +310,28 @@ test "a move during a shutdown doesn't hand the game to a rival who is typing" w
 
     heard = receive("bob")
     expect not heard.contains("Game over") and heard.ends_with(shutting_down)
+  })
+}
+
+test "a shutdown decides no game, whatever the players have typed or go on to type" with scenarios {
+  set_time_limit(120s)
+  typed = ["ann", "bob"].map(name => {
+    line = each("", "look", "look\n", if name == "ann" { "J1 J2\n" } else { "J7 J6\n" })
+    early = line.first_bytes(each(0, 2))
+    (name, "{early}", "{line[early.size..]}")
+  })
+
+  with_server(() => {
+    _ = start_game("ann", "bob")
+    _ = send("cat", "help\njo")  // Her unfinished line keeps the server going.
+    for (name, early, _) in typed { _ = send(name, early) }
+    during_shutdown(() => {
+      heard = tasks.map(
+        typed,
+        ((name, _, late)) => write_bytes_until(name, late, 10s, reply => reply.is_closed()).bytes(),
+      )
+      expect heard.all(text => not text.contains("Game over") and text.ends_with(shutting_down))
+    })
   })
 }
 
