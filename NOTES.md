@@ -24,6 +24,6 @@
 - A pipe and a wire may share any spot outside a stud, unless the pipe has a joint there. A piece may end inside a stud, which claims that hole.
 - Each job is judged by itself, so two may both be open when there's only a hole left for one.
 - A player with no open job still takes turns, and may block. A game in which nobody scores is a draw.
-- Resigning or losing the connection loses the game, whatever the score. There's no way to reconnect.
+- Resigning or losing the connection loses the game, whatever the score. There's no way to reconnect. Once the server is shutting down, a connection that ends decides nothing.
 - There's no clock on a turn or on waiting for a rival. Anyone else is disconnected once ten minutes have passed since their last line, and so is anyone who stalls for that long in the middle of a line. So a player whose game ends after they've been quiet for longer is sent the result, and then disconnected at once.
 - Commands and room names ignore ASCII case. A mistyped line costs nothing, but one over 1,024 bytes ends the connection.

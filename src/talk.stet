@@ -30,6 +30,8 @@ pub const options: listener.Options = listener.Options {
 unique type Presence { id: PlayerId } cleanup leave(id)
 
 fn leave(id: PlayerId) {
+  // A shutdown ends connections one by one, and whoever's goes first hasn't resigned.
+  if listener.is_draining() { return }
   shared_state.change(Shared, (state, tx) => state.leave(edit tx, id))
 }
 
