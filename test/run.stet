@@ -1,5 +1,6 @@
-// Plays many whole games at once on the built server, beside a client that floods it and never
-// reads. PROGRAM is the server's path, and PORT is a free port.
+// Plays whole games on the built server, while it's under load. PROGRAM is the server's path, and
+// PORT is a free port.
+import error
 import exec
 import net
 import settings
@@ -7,6 +8,7 @@ import tasks
 import unix
 
 const game_count = 200
+const scarce_memory = exec.EnvVar { name: "STET_MEMORY", value: "16M" }
 
 // A game on seed 1's wall, in which the plumber's joints cut off two of the outlets.
 const rounds: List<(Text, Text)> = [
@@ -22,15 +24,22 @@ const rounds: List<(Text, Text)> = [
   ("pass", "E2 F2"),
 ]
 
+type Duel { plumber: net.Conn, electrician: net.Conn }
+
 fn main() {
+  with_server([], play_beside_a_flood)
+  with_server([scarce_memory], play_every_game_that_fits)
+}
+
+fn with_server(variables: [exec.EnvVar], scenario: fn(net.Port) fails error.Error) {
   program = Env.get("PROGRAM") else panic("PROGRAM isn't set")
   port = settings.port("PORT") else panic("PORT isn't set")
   command = exec.any_program(program, ["--listen", "127.0.0.1:{port}", "--seed", "1"])
-  :started(server) = exec.start(command, exec.Start { output: :pipe, error: :inherit })
-    else panic("the server didn't start")
+  start = exec.Start { output: :pipe, error: :inherit, settings: variables }
+  :started(server) = exec.start(command, start) else panic("the server didn't start")
   if Exec.stream(server, :output)?.next() is none { panic("the server didn't start") }
 
-  play_beside_a_flood(port)
+  scenario(port)
 
   // On Windows, :term is a kill.
   stopped = exec.stop(server, :term, 10s)
@@ -42,26 +51,46 @@ fn main() {
 fn play_beside_a_flood(port: net.Port) {
   flooder = net.connect("127.0.0.1", port)
   flooder.add("rules\n".repeat(10_000))
-  _ = tasks.map_index(game_count, number => play_game(port, number))
+  _ = tasks.map_index(game_count, number => {
+    duel = start_game(port, number) else panic("the server is full")
+    duel.play_to_the_end()
+  })
 }
 
-fn play_game(port: net.Port, number: Int) {
+fn play_every_game_that_fits(port: net.Port) {
+  var duels = List<Duel>()
+  while start_game(port, duels.size) is some(duel) { duels.push(duel) }
+  if duels.size < 10 { panic("the server turned away games that it had room for") }
+  _ = tasks.map(duels, duel => duel.play_to_the_end())
+}
+
+// Returns none if the server is full.
+fn visit(port: net.Port) -> net.Conn? {
+  visitor = net.connect("127.0.0.1", port)
+  if read_until(visitor, ".\n").starts_with("The server is full.") { none } else { visitor }
+}
+
+// Returns none if the server is full.
+fn start_game(port: net.Port, number: Int) -> Duel? {
   join = "join {number.zero_pad(1000)}\n"  // nearly the longest line allowed
-  plumber = net.connect("127.0.0.1", port)
+  plumber = try visit(port)
   plumber.add(join)
   _ = read_until(plumber, "Waiting for someone to join you.\n")
-  electrician = net.connect("127.0.0.1", port)
+  electrician = try visit(port)
   electrician.add(join)
+  Duel { plumber, electrician }
+}
 
+fn Duel.play_to_the_end(self) {
   for (pipe, wire) in rounds {
-    _ = read_until(plumber, "Your turn.\n")
-    plumber.add("{pipe}\n")
-    _ = read_until(electrician, "Your turn.\n")
-    electrician.add("{wire}\r\n")
+    _ = read_until(@plumber, "Your turn.\n")
+    @plumber.add("{pipe}\n")
+    _ = read_until(@electrician, "Your turn.\n")
+    @electrician.add("{wire}\r\n")
   }
 
-  expect_result(plumber, "you 7, the electrician 2", "You win.")
-  expect_result(electrician, "you 2, the plumber 7", "The plumber wins.")
+  expect_result(@plumber, "you 7, the electrician 2", "You win.")
+  expect_result(@electrician, "you 2, the plumber 7", "The plumber wins.")
 }
 
 fn expect_result(player: net.Conn, score: Str, verdict: Str) {
