@@ -8,7 +8,9 @@ import tasks
 import unix
 
 const game_count = 200
+const flood_size = 512 << 10
 const scarce_memory = exec.EnvVar { name: "STET_MEMORY", value: "16M" }
+const max_crowd = 800  // more connections than that memory could hold
 
 // A game on seed 1's wall, in which the plumber's joints cut off two of the outlets.
 const rounds: List<(Text, Text)> = [
@@ -29,6 +31,11 @@ type Duel { plumber: net.Conn, electrician: net.Conn }
 fn main() {
   with_server([], play_beside_a_flood)
   with_server([scarce_memory], play_every_game_that_fits)
+
+  // These have the costliest reply, the most reply for the time spent, and the most input.
+  for line in ["\n", "rules\n", "{"look".pad_end(1024)}\n"] {
+    with_server([scarce_memory], port => play_while_floods_fill_the_server(port, line))
+  }
 }
 
 fn with_server(variables: [exec.EnvVar], scenario: fn(net.Port) fails error.Error) {
@@ -59,15 +66,41 @@ fn play_beside_a_flood(port: net.Port) {
 
 fn play_every_game_that_fits(port: net.Port) {
   var duels = List<Duel>()
-  while start_game(port, duels.size) is some(duel) { duels.push(duel) }
+  while 2 * duels.size < max_crowd and start_game(port, duels.size) is some(duel) {
+    duels.push(duel)
+  }
+
   if duels.size < 10 { panic("the server turned away games that it had room for") }
   _ = tasks.map(duels, duel => duel.play_to_the_end())
+}
+
+// Everyone else who gets in joins a game, repeats the line, and never reads.
+fn play_while_floods_fill_the_server(port: net.Port, line: Str) {
+  duel = start_game(port, 0) else panic("the server is full")
+  var flooders = List<net.Conn>()
+  while flooders.size < max_crowd and visit(port) is some(flooder) { flooders.push(flooder) }
+  for flooder in flooders {
+    _ = Net.write_some(flooder, "join\n" + line.repeat(flood_size / line.size))
+  }
+
+  _ = tasks.sleep(1s)  // Their replies pile up meanwhile.
+  duel.play_to_the_end()
+
+  // If memory had run out, it would be luck that the players weren't the ones to be cut off.
+  if flooders.any(flooder => Net.write_some(flooder, line) is :closed) {
+    panic("the server cut off a client that it had let in")
+  }
 }
 
 // Returns none if the server is full.
 fn visit(port: net.Port) -> net.Conn? {
   visitor = net.connect("127.0.0.1", port)
-  if read_until(visitor, ".\n").starts_with("The server is full.") { none } else { visitor }
+  if read_until(visitor, ".\n").starts_with("The server is full.") { return none }
+
+  // Until a visitor has typed something, a newcomer may take their place.
+  visitor.add("look\n")
+  _ = read_until(visitor, "to start a game.\n")
+  visitor
 }
 
 // Returns none if the server is full.
