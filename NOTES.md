@@ -26,4 +26,5 @@
 - A player with no open job still takes turns, and may block. A game in which nobody scores is a draw.
 - Resigning or losing the connection loses the game, whatever the score. There's no way to reconnect. Once the server is shutting down, a connection that ends decides nothing.
 - There's no clock on a turn or on waiting for a rival. Anyone else is disconnected once ten minutes have passed since their last line, and so is anyone who stalls for that long in the middle of a line. So a player whose game ends after they've been quiet for longer is sent the result, and then disconnected at once.
+- A newcomer is told that the server is full once it has a connection for every 512 KB of its memory, or is short of file descriptors. They may take the place of a visitor who has typed nothing, but never of anyone else.
 - Commands and room names ignore ASCII case. A mistyped line costs nothing, but one over 1,024 bytes ends the connection.
