@@ -421,7 +421,7 @@ test "a slow line counts if no pause in it is ten minutes long" with scenarios {
   })
 }
 
-test "a player whose game ends after a long wait is told the result, then dropped" with scenarios {
+test "a player whose game ends after a long wait can accept the invitation to join" with scenarios {
   with_server(() => {
     _ = start_game("ann", "bob")
     _ = send("ann", "pass\n")
@@ -431,10 +431,8 @@ test "a player whose game ends after a long wait is told the result, then droppe
       ("resign\n", "the electrician walked off the job.\nYou win."),
     )
     expect send("bob", line).ends_with(invitation)
-
-    reply = write_bytes("ann", "", 1s)
-    expect reply.bytes().ends_with("Game over: {result}\n{invitation}{too_quiet}")
-    expect reply.is_closed()
+    expect receive("ann").ends_with("Game over: {result}\n{invitation}")
+    expect send("ann", "join\n") == "Waiting for someone to join you.\n"
     expect_dropped_after(10m, "bob")
   })
 }
