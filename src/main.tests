@@ -437,14 +437,20 @@ test "a player whose game ends after a long wait can accept the invitation to jo
   })
 }
 
-test "a player whose game ends after a short wait has the rest of ten minutes" with scenarios {
+test "a player has ten minutes after a game, however it ends and however long they waited"
+    with scenarios {
+  set_time_limit(120s)
   with_server(() => {
-    _ = start_game("ann", "bob")
-    _ = send("ann", "pass\n")
-    wait(4m)
-    _ = send("bob", "pass\n")
+    _ = send("ann", "join\n")
+    wait(each(0s, 1h))
+    _ = send("bob", "join\n")
+    last_line = each("pass\n", "resign\n", "quit\n", "")
+    if last_line == "pass\n" { _ = send("ann", "pass\n") }
+    wait(each(0s, 4m, 1h))
+
+    if last_line.is_empty() { close("bob") } else { _ = send("bob", last_line) }
     expect receive("ann").ends_with(invitation)
-    expect_dropped_after(6m, "ann")
+    expect_dropped_after(10m, "ann")
   })
 }
 
