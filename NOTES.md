@@ -6,7 +6,6 @@
 - May a pipe that climbs be laid at all? Here it may, for example to block, but no sink drains through it.
 - Who is told that a job is lost? Here only its owner is, until the game ends, since jobs are secret.
 - May the game's going on tell me something? Here it does: it ends once no job is open, so if none of mine is, I learn that my rival still has one, and can sometimes work out which.
-- Should the end of a game give a quiet player a fresh ten minutes? Here it doesn't, so someone who waited longer than that for the last move has to connect again to play another.
 
 ## Rules that must always hold
 1. No stud ever has more holes than its allowance.
@@ -25,6 +24,6 @@
 - Each job is judged by itself, so two may both be open when there's only a hole left for one.
 - A player with no open job still takes turns, and may block. A game in which nobody scores is a draw.
 - Resigning or losing the connection loses the game, whatever the score. There's no way to reconnect. Once the server is shutting down, a connection that ends decides nothing.
-- There's no clock on a turn or on waiting for a rival. Anyone else is disconnected once ten minutes have passed since their last line, and so is anyone who stalls for that long in the middle of a line. So a player whose game ends after they've been quiet for longer is sent the result, and then disconnected at once.
-- A newcomer is told that the server is full once it has a connection for every 512 KB of its memory, or is short of file descriptors. They may take the place of a visitor who has typed nothing, but never of anyone else.
+- There's no clock on a turn or on waiting for a rival. Anyone else is disconnected ten minutes after their last line or the end of their game, whichever is later, and so is anyone who stalls for that long in the middle of a line.
+- A newcomer is told that the server is full once it has a connection for every 512 KB of its memory, or is short of file descriptors. They may take the place of a visitor who has typed nothing, or of anyone who has spent over ten minutes on one line.
 - Commands and room names ignore ASCII case. A mistyped line costs nothing, but one over 1,024 bytes ends the connection.

@@ -53,11 +53,17 @@ pub fn handle_connection(edit connection: listener.Connection) {
 
 // Returns none if there's something to tell the player before they've typed a line.
 fn next_line(edit connection: listener.Connection, id: PlayerId) -> List<u8>? {
-  // There's no clock on a turn or on a wait for a rival. TCP keepalive drops a dead connection.
-  is_idle = shared_state.read(Shared, state => state.is_idle(id))
-  connection.idle_timeout = if is_idle { patience } else { forever }
-
   connection.mark_idle()  // A shutdown doesn't wait for a connection that is between commands.
+
+  // An idle player gets no more news. Their time counts from now, where read_line_or would count it
+  // from their last line, which may have come long before their game ended.
+  if shared_state.read(Shared, state => state.is_idle(id) and not state.has_output(id)) {
+    connection.idle_timeout = patience
+    return connection.read_line(max_line_size)
+  }
+
+  // There's no clock on a turn or on a wait for a rival. TCP keepalive drops a dead connection.
+  connection.idle_timeout = forever
   connection.read_line_or(
     max_line_size,
     lobby.output_signal(id),
