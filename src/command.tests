@@ -5,6 +5,7 @@ expect parse("Join Attic") == :join("attic")
 expect parse("") == :look
 expect parse("lay J1") fails :bad_piece
 expect parse("lay J1 J9") fails :off_wall
+expect parse("J8 J7") fails :off_wall
 expect parse("lay J1 K2") fails :bad_shape
 expect parse("pass the salt") fails :unknown
 expect parse([0xff, 0xfb]) fails :unknown
