@@ -14,6 +14,20 @@ test "a piece can be typed in either case, with or without the verb" {
   expect parse(each("lay J1 G1", "  LAY  j1\tg1 ", "j1 g1")) == :play(:lay(piece("J1-G1")))
 }
 
+// A letter and a number, which may be off the wall.
+data Name { letter: Letter, number: Number }
+type Letter = u8 where 'A' <= it <= 'Z'
+type Number = Int where 0 <= it <= 12
+
+fn reading_of(line: Str) -> Text {
+  "{parse(line)}" catch mistake { "{mistake}" }
+}
+
+test "leaving out the verb changes nothing, even in a mistake" (from: Name, to: Name) {
+  ends = "{Char(from.letter)}{from.number} {Char(to.letter)}{to.number}"
+  expect reading_of(ends) == reading_of("lay {ends}")
+}
+
 test "no line makes the parser panic" (start: Bool, rest: List<u8>) {
   _ = parse(concat([if start { "lay a1 " } else { "" }, rest])) catch _ {}
 }
