@@ -19,7 +19,7 @@ pub fn parse(line: [u8]) -> Command fails Mistake {
     ["join", room] => :join(room)
     ["lay", from, to] => lay(from, to)
     ["lay", ..] => fail Mistake.bad_piece
-    [from, to] if grid.parse_spot(from) is not none => lay(from, to)
+    [from, to] if looks_like_spot(from) => lay(from, to)
     ["pass"] => :play(:pass)
     ["resign"] => :play(:resign)
     ["look"] | [] => :look
@@ -28,6 +28,11 @@ pub fn parse(line: [u8]) -> Command fails Mistake {
     ["quit"] => :quit
     else => fail Mistake.unknown
   }
+}
+
+// This includes a name that's off the wall, so that its player is told what's wrong with it.
+fn looks_like_spot(word: Str) -> Bool {
+  word.bytes is [letter, digit, ..] and letter.is_letter() and digit.is_digit()
 }
 
 fn lay(from: Str, to: Str) -> Command {
