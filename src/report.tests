@@ -64,3 +64,24 @@ test "a finished job is announced, and a tie is explained" {
 
 expect refusal(:plumber, :blocked(:stud_full(2))) == "stud L can't bear another hole"
 expect refusal(:plumber, :blocked(:over_wire(spot("K4")))) == "a joint at K4 would be above a wire"
+
+// The wall's claims say when a piece is refused, but not that the reason given is the true one.
+test "a refusal names what's in the way, where it is and whose it is" {
+  built = wall_with(pipes: "J1-J4 J4-K4 J1-M1 J1-H1", wires: "J7-M7 M7-M4 J7-G7 G7-F7 G7-G4 G4-G1")
+  (trade, ends, reason) = each(
+    (Trade.plumber, "J4-J7", "J7 belongs to the electrician"),
+    (Trade.plumber, "K4-L4", "stud L can't bear another hole"),
+    (Trade.plumber, "J5-J3", "something already runs from J3 to J4"),
+    (Trade.electrician, "F7-F4", "F5 belongs to the plumber"),
+    (Trade.electrician, "G1-H1", "the hole at H1 is the plumber's"),
+    (Trade.electrician, "G4-I4", "stud H can't bear another hole"),
+    (Trade.electrician, "L7-L5", "L7 is in a stud, which can only be crossed sideways"),
+    (Trade.electrician, "A1-B1", "one end has to be on your wire, or on the panel at J7"),
+  )
+  _ = built.with_piece(trade, piece(ends)) catch obstacle {
+    expect refusal(trade, :blocked(obstacle)) == reason
+    return
+  }
+
+  panic("the piece was accepted")
+}
