@@ -154,6 +154,23 @@ pub fn Work.add_link(edit self, trade: Trade, from: Spot, to: Spot) {
   }
 }
 
+// The wall's claims would still hold if these definitions overlooked some work, so this ties them
+// to what has been laid.
+pub proof fn no_joint_or_hole_is_overlooked(work: Work, trade: Trade, spot: Spot, next: Spot) {
+  require spot.is_beside(next), work.laid_between(spot, next) == trade
+  claim work.has_work(trade, spot)
+  claim if spot.stud() is some(stud) { work.is_drilled(stud, spot.row) }
+  claim every other: Spot {
+    if trade is :plumber
+        and spot.is_beside(other)
+        and work.laid_between(spot, other) == trade
+        and other.row != next.row
+        and other.column != next.column {
+      work.is_joint(spot)
+    }
+  }
+}
+
 proof fn one_spot_filled(before: Work, after: Work, filled: Spot, stud: Stud) {
   require every spot: Spot {
     if spot.stud() is not none {
