@@ -121,7 +121,7 @@ fn Lobby.start_game(edit self, edit tx: Tx, plumber: PlayerId, electrician: Play
 
   duel = match @fixed_deal {
     some(dealt) => Game(dealt)
-    none => Game(deal.from_seed(Random.below(Int.max_value())))
+    none => Game(deal.from_seed(secret_seed()))
   }
 
   for (id, seat) in both_seats(plumber, Seat {
@@ -134,6 +134,15 @@ fn Lobby.start_game(edit self, edit tx: Tx, plumber: PlayerId, electrician: Play
   }
 
   @games.put(plumber, duel)
+}
+
+// A player's first screen gives away about 40 bits of the seed. If there weren't many more, trying
+// every seed would find the rival's jobs.
+fn secret_seed() -> Int {
+  claim Random.below returned result
+  claim before Random.below(count) { count >= 1 << 60 }
+
+  Random.below(Int.max_value())
 }
 
 fn both_seats(id: PlayerId, seat: Seat) -> [(PlayerId, Seat); 2] {
