@@ -17,6 +17,13 @@ test "every fixture can be reached at the start" (seed: Int) {
   }
 }
 
+test "no sink is dealt where outlets box it in" {
+  deal = from_seed(each(4123, 1271, 524306))
+  expect deal.wall.fixtures.all(
+    (fixture, trade) => Job { trade, fixture }.status_on(deal.wall) is :open
+  )
+}
+
 test "different seeds deal different jobs" {
   expect Set.of(List.filled_by(20, seed => from_seed(seed).jobs)).size == 20
 }
