@@ -26,6 +26,12 @@ pub fn from_seed(seed: Int) -> Deal {
     2 <= result.wall.allowances[stud] <= if stud is 1 | 2 { 3 } else { 2 }
   }
 
+  // Every job starts open, and so would any other fixture, or a rival could rule it out.
+  claim every each in result.jobs { each.status_on(result.wall) is :open }
+  claim every fixture, trade in result.wall.fixtures {
+    Job { trade, fixture }.status_on(result.wall) is :open
+  }
+
   var rng = random.new(seed), fixtures = Map<Spot, Trade>(), jobs = List<Job>()
   for trade in Trade.all {
     for reach in Reach.all {
