@@ -32,11 +32,40 @@ pub fn from_seed(seed: Int) -> Deal {
     Job { trade, fixture }.status_on(result.wall) is :open
   }
 
-  var rng = random.new(seed), fixtures = Map<Spot, Trade>(), jobs = List<Job>()
+  // Now and then, outlets box in a sink.
+  var rng = random.new(seed)
+  loop {
+    dealt = draw(edit rng)
+    if is_all_open(dealt.wall) { return dealt }
+  }
+}
+
+fn is_all_open(wall: Wall) -> Bool {
+  wall.fixtures.all((fixture, trade) => Job { trade, fixture }.status_on(wall) is :open)
+}
+
+spec fn are_placed(jobs: [Job], fixtures: Map<Spot, Trade>) -> Bool {
+  every each in jobs { fixtures.get(each.fixture) == each.trade }
+}
+
+fn draw(edit rng: Rng) -> Deal {
+  claim are_placed(result.jobs, result.wall.fixtures)
+
+  var fixtures = Map<Spot, Trade>(), jobs = List<Job>()
   for trade in Trade.all {
+    invariant are_placed(jobs, fixtures)
+
     for reach in Reach.all {
-      spots = reach.bays.map(bay => place_fixture(edit fixtures, edit rng, trade, bay))
-      for fixture in rng.sample(spots, reach.job_count) { jobs.push(Job { trade, fixture }) }
+      invariant are_placed(jobs, fixtures)
+
+      var candidates = List<Job>()
+      for bay in reach.bays {
+        invariant are_placed(jobs, fixtures) and are_placed(candidates, fixtures)
+
+        candidates.push(Job { trade, fixture: place_fixture(edit fixtures, edit rng, trade, bay) })
+      }
+
+      jobs.append(rng.sample(candidates, reach.job_count))
     }
   }
 
@@ -46,6 +75,9 @@ pub fn from_seed(seed: Int) -> Deal {
 }
 
 fn place_fixture(edit fixtures: Map<Spot, Trade>, edit rng: Rng, trade: Trade, bay: Int) -> Spot {
+  claim fixtures.get(result) == trade
+  claim every spot, owner in old fixtures { fixtures.get(spot) == owner }
+
   (lowest, highest) = fixture_rows(trade)
   loop {
     column = bay * grid.stud_spacing + rng.below(grid.bay_width)

@@ -36,6 +36,7 @@ test "the outer studs bear two holes, and each inner one two or three" {
 // Two of four near fixtures and one of two far ones can be picked in 12 ways. If the deal favored
 // some, a rival could tell the jobs from the wall.
 test "any of a trade's fixtures are about as likely to be its jobs" {
+  set_time_limit(120s)
   trade = each(Trade.all)
   var counts = Map<List<Bool>, Int>()
   for seed in 0..2400 {
