@@ -56,8 +56,6 @@ fn draw(edit rng: Rng) -> Deal {
     invariant are_placed(jobs, fixtures)
 
     for reach in Reach.all {
-      invariant are_placed(jobs, fixtures)
-
       var candidates = List<Job>()
       for bay in reach.bays {
         invariant are_placed(jobs, fixtures) and are_placed(candidates, fixtures)
