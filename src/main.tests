@@ -238,6 +238,17 @@ test "quitting in the middle of a game loses it" with scenarios {
   })
 }
 
+test "a player who is behind with their reading still hears how the game ended" with scenarios {
+  with_server(() => {
+    _ = start_game("ann", "bob")
+
+    // About 37 screens fill the connection, so that the server has to wait to send the last.
+    _ = write_bytes("ann", "\n".repeat(each(30..45)), 0s)
+    _ = send("bob", "resign\n")
+    expect receive("ann").contains("You win.\n")
+  })
+}
+
 test "nobody is paired with a player who has left" with scenarios {
   with_server(() => {
     _ = send("ann", "join\n")
