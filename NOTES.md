@@ -5,7 +5,9 @@
 - May the plumber make a joint above a wire that is already laid? Here they may not, so the rule holds whoever came first, and a finished outlet is never spoiled.
 - May a pipe that climbs be laid at all? Here it may, for example to block, but no sink drains through it.
 - Who is told that a job is lost? Here only its owner is, until the game ends, since jobs are secret.
-- May the game's going on tell me something? Here it does: it ends once no job is open, so if none of mine is, I learn that my rival still has one, and can sometimes work out which.
+- May the game's going on tell me something? Here it does: it ends once no job is open, so if none of mine is, I learn that my rival still has one, and can sometimes work out which. The alternative is to play on until no fixture is open, or both pass.
+- May the time that a move takes tell me something? Here it does, since routes are only searched for jobs. Cutting off a far outlet speeds up later moves by about 0.1 ms more if it's a job, and on the server's own machine that gave 63% of guesses right, against 50%. The alternative is to search for every fixture, at about twice the cost.
+- Should there be a clock on a turn or a wait? Here there isn't. So a player who is losing can stop moving until their rival gives up, and then wins, and clients that wait in rooms forever can fill the server.
 
 ## Rules that must always hold
 1. No stud ever has more holes than its allowance.

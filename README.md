@@ -48,10 +48,11 @@ For practice, `--seed NUMBER` deals every game the same wall and jobs. The scree
 ## What's proved
 The wall:
 - No stud ever has more holes than its allowance, which is two for an outer stud, and two or three for an inner one.
-- No wire is ever at a pipe joint or beneath one. Nobody's work touches their rival's fixtures, runs up a stud or shares a hole.
+- No wire is ever at or beneath a spot where a pipe turns or branches. Nobody's work touches their rival's fixtures, runs up a stud or shares a hole.
 - A piece is accepted exactly when it starts from its player's own work, nothing lies along it, and the wall would still keep those rules. It's laid just where it was asked for, as that player's work. A pass or a resignation lays nothing.
 
 Jobs:
+- Every job is open at the start, and any other fixture can be reached too. That's checked on every deal, and a wall that fails is dealt again.
 - A job is lost exactly when no legal route remains for it on the current wall. Whatever is laid afterward, a lost job can't be finished. An open one can be, by pieces that the wall accepts, if nothing else is laid meanwhile.
 - A job is done exactly when its owner's work joins it to the drain or the panel, and for a sink, by a path that never rises. It then stays done, and a score counts just those jobs. Each is worth one point, and one more for each stud that it's behind.
 
@@ -66,15 +67,16 @@ Secrets:
 
 ## Where the proofs stop
 - They cover calls that return, and don't rule out a panic or a search that never ends.
-- The rules of play are proved of the game. That a typed line reaches it as the right move, and that a screen says what the game holds, are only tested.
-- Secrecy is proved a line at a time, for two players who are seated as rivals, as they're proved to be when their game starts. That other people's commands leave that game alone, and that what's queued goes out on the right connection, are only tested. So is the deal's even choice of jobs. Nothing checks what the time that a reply takes might give away.
+- The rules of play are proved of the game. That a typed line reaches it as the right move, that a screen says what the game holds, and that a blocked piece is given the true reason, are only tested.
+- Secrecy is proved a line at a time, for two players who are seated as rivals, as they're proved to be when their game starts. That other people's commands leave that game alone, and that what's queued goes out on the right connection, are only tested. So is the deal's even choice of jobs. The time that a move takes does depend on the rival's jobs, as NOTES.md says.
 
 ## What's only tested
 - Whole games are compared with a plain model, which has its own idea of legal pieces, lost jobs, scores, endings and winners.
 - Whole games are played twice over simulated connections, with other secret jobs, and a player has to be sent the same bytes until one ends.
-- Where the fixtures are, which are jobs, and that all are open at the start.
+- Where the fixtures are, and which are jobs.
 - Reading commands, a piece's shape, and drawing and wording a view, including the last screen.
-- Pairing, leaving, players who act at once, the time limits, the longest line, shutting down, and 200 games at a time on real sockets.
+- Pairing, leaving, players who act at once, the time limits, the longest line, and shutting down.
+- On real sockets, 200 games at a time, and a server that's full of players or of floods.
 
 Indexes, ranges and the lobby's lookups are checked at run time. If one fails, that command is undone and its connection ends.
 
