@@ -1,13 +1,8 @@
 # Notes
 
 ## Open questions
-- How far down does "beneath a pipe joint" reach? Here it reaches the floor: a joint bars wire from its own spot and from every spot below it in that column. A joint is wherever a pipe turns or branches.
-- May the plumber make a joint above a wire that is already laid? Here they may not, so the rule holds whoever came first, and a finished outlet is never spoiled.
-- May a pipe that climbs be laid at all? Here it may, for example to block, but no sink drains through it.
-- Who is told that a job is lost? Here only its owner is, until the game ends, since jobs are secret.
-- May the game's going on tell me something? Here it does: it ends once no job is open, so if none of mine is, I learn that my rival still has one, and can sometimes work out which. The alternative is to play on until no fixture is open, or both pass.
-- May the time that a move takes tell me something? Here it does, since routes are only searched for jobs. Cutting off a far outlet speeds up later moves by about 0.1 ms more if it's a job, and on the server's own machine that gave 63% of guesses right, against 50%. The alternative is to search for every fixture, at about twice the cost.
-- Should there be a clock on a turn or a wait? Here there isn't. So a player who is losing can stop moving until their rival gives up, and then wins, and clients that wait in rooms forever can fill the server.
+- Should a player in a game still be disconnected for stalling ten minutes in the middle of a line? Here they no longer are. With long turns, that would drop them while their rival thinks, or lose them the game before their own turn is up.
+- Should a player who stops reading keep their connection for the whole turn? Here they don't: as before, it ends once the server has been unable to send them anything for a minute, and that loses the game. It takes a flood of their own commands to get there, so a rival can't cause it.
 
 ## Rules that must always hold
 1. No stud ever has more holes than its allowance.
@@ -17,15 +12,28 @@
 5. I score every job that I finish, and nothing else, and nobody can take a finished job away.
 6. My rival isn't shown a job of mine until I finish it or the game ends. While the game goes on, nothing that they're sent depends on which of my unfinished fixtures are jobs.
 7. We take turns, and a move that is refused changes nothing.
+8. Nothing that my rival sends, or fails to send or read, keeps me waiting for longer than one turn.
+9. I lose on time only when it's my turn, and I've had the whole of that turn.
+10. A game ends once, and we're both told the same result.
 
 ## Other rules that a player would notice
 - The outer studs bear two holes each, and the inner ones two or three.
 - Each player has two jobs behind one stud, worth 2 points each, and one behind two studs, worth 3. A fixture that isn't a job scores nothing.
 - Work connects wherever it meets its own kind at a spot, and may run through its own fixtures. Being side by side doesn't connect it.
 - A pipe and a wire may share any spot outside a stud, unless the pipe has a joint there. A piece may end inside a stud, which claims that hole.
+- A joint is wherever a pipe turns or branches. It bars wire from its own spot and from its whole column below.
+- No joint may be made above a wire, so a finished outlet is never spoiled.
+- A pipe that climbs may be laid, for example to block, but no sink drains through it.
+- Only its owner hears of a lost job, until the game ends.
+- The game ends once no job is open, so its going on may show that my rival has an open job.
+- The time that a move takes may depend on the jobs, since routes are only searched for those. README.md has to say so.
 - Each job is judged by itself, so two may both be open when there's only a hole left for one.
 - A player with no open job still takes turns, and may block. A game in which nobody scores is a draw.
-- Resigning or losing the connection loses the game, whatever the score. There's no way to reconnect. Once the server is shutting down, a connection that ends decides nothing.
-- There's no clock on a turn or on waiting for a rival. Anyone else is disconnected ten minutes after their last line or the end of their game, whichever is later, and so is anyone who stalls for that long in the middle of a line.
+- Resigning, running out of time or losing the connection loses the game, whatever the score. There's no way to reconnect. Once the server is shutting down, a connection that ends or time that runs out decides nothing.
+- A turn lasts 300 seconds, or from 2 to 3600 as `--turn-seconds` says, and a game's first screen gives the length. It starts when the game does, or when the move before it is accepted. Nothing else restarts or pauses it, and unused time isn't carried over.
+- If turns are longer than 60 seconds, the player to move, and nobody else, is warned once when 60 remain.
+- When time runs out, both players are sent the last screen within a second, and stay connected. A move at the last moment either counts, and that turn doesn't run out, or is too late and changes nothing.
+- Someone who is waiting to be joined is disconnected ten minutes after their last whole line, and their room is then empty.
+- Nobody in a game is disconnected for being quiet. Anyone who is neither playing nor waiting is, ten minutes after their last line or the end of their game, whichever is later, or after stalling for that long in the middle of a line.
 - A newcomer is told that the server is full once it has a connection for every 512 KB of its memory, or is short of file descriptors. They may take the place of a visitor who has typed nothing, or of anyone who has spent over ten minutes on one line.
 - Commands and room names ignore ASCII case. A mistyped line costs nothing, but one over 1,024 bytes ends the connection.
