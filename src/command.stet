@@ -13,6 +13,9 @@ pub table Mistake | message: Str {
 }
 
 pub fn parse(line: [u8]) -> Command fails Mistake {
+  // No line loses a game on time.
+  claim if succeeds { result is not :play(:time_out) }
+
   text = (line.utf8() else fail Mistake.unknown).lower_ascii()
   match text.words().list() {
     ["join"] => :join("")

@@ -10,9 +10,10 @@ import ./work { Trade }
 
 part proofs/game, proofs/secrecy
 
-pub type Move = lay(Piece) | pass | resign
+// Nobody can type :time_out. The server plays it for a player whose time is up.
+pub type Move = lay(Piece) | pass | resign | time_out
 pub type Refusal = game_over | not_your_turn | blocked(Obstacle)
-pub type Ending = no_open_jobs | both_passed | resigned(Trade)
+pub type Ending = no_open_jobs | both_passed | resigned(Trade) | timed_out(Trade)
 
 pub data TrackedJob { job: Job, status: Status }
 
@@ -23,7 +24,10 @@ pub type Game {
   passes_in_a_row: Size = 0,
   last_to_score: Trade? = none,
   resigned: Trade? = none,
+  timed_out: Trade? = none,
 }
+  // A game is only given up once.
+  claim @resigned is none or @timed_out is none
   // A job is done exactly when it's joined up, and lost exactly when this wall has no route for it.
   claim every tracked in @jobs { tracked.is_true_of(@wall) }
   // A score counts every job that's joined up, and nothing else.
@@ -58,7 +62,8 @@ fn track(jobs: [Job], wall: Wall) -> List<TrackedJob> {
 
 pub fn Game.new(dealt: Deal) -> Game {
   claim identical(result.wall, dealt.wall) and result.jobs.map(each => each.job) == dealt.jobs
-  claim result.turn is :plumber and result.passes_in_a_row == 0 and result.resigned is none
+  claim result.turn is :plumber and result.passes_in_a_row == 0
+  claim result.resigned is none and result.timed_out is none
   claim if result.earned(:plumber) == result.earned(:electrician) { result.leader() is none }
 
   Game { wall: dealt.wall, jobs: track(dealt.jobs, dealt.wall) }
@@ -81,15 +86,20 @@ spec fn Game.has_job_to_finish(self) -> Bool {
   }
 }
 
+// Who has lost, whatever the score.
+spec fn Game.forfeiter(self) -> Trade? { @resigned else @timed_out }
+
 pub fn Game.ending(self) -> Ending? {
-  claim (result is none) == (@resigned is none and @has_job_to_finish() and @passes_in_a_row < 2)
+  claim (result is none) == (@forfeiter() is none and @has_job_to_finish() and @passes_in_a_row < 2)
 
   // The reason that's given is true.
   claim every trade: Trade { (result == :resigned(trade)) == (@resigned == trade) }
+  claim every trade: Trade { (result == :timed_out(trade)) == (@timed_out == trade) }
   claim if result == :no_open_jobs { not @has_job_to_finish() }
   claim if result == :both_passed { @passes_in_a_row >= 2 }
 
   if @resigned is some(trade) { return :resigned(trade) }
+  if @timed_out is some(trade) { return :timed_out(trade) }
   if @jobs.all(each => each.status is not :open) { return :no_open_jobs }
   if @passes_in_a_row >= 2 { :both_passed } else { none }
 }
@@ -98,13 +108,13 @@ pub fn Game.ending(self) -> Ending? {
 // only a draw if nobody has scored.
 fn Game.leader(self) -> Trade? {
   claim every trade: Trade {
-    if @resigned == trade.rival()
-        or (@resigned is none and @earned(trade) > @earned(trade.rival())) {
+    if @forfeiter() == trade.rival()
+        or (@forfeiter() is none and @earned(trade) > @earned(trade.rival())) {
       result == trade
     }
   }
 
-  if @resigned is some(trade) { return trade.rival() }
+  if (@resigned else @timed_out) is some(trade) { return trade.rival() }
   lead = score(@jobs, :plumber) - score(@jobs, :electrician)
   if lead > 0 { :plumber } else if lead < 0 { :electrician } else { @last_to_score?.rival() }
 }
@@ -140,7 +150,13 @@ pub fn Game.play(edit self, trade: Trade, move: Move) fails Refusal {
       :lay(_) => @passes_in_a_row == 0 and @resigned is none
       :pass => @passes_in_a_row == old @passes_in_a_row + 1 and @resigned is none
       :resign => @resigned == trade
+      :time_out => @resigned is none
     }
+  }
+
+  // Only the player to move can lose on time, and no other move makes them.
+  claim if succeeds {
+    if move is :time_out { @timed_out == old @turn } else { @timed_out is none }
   }
 
   // A move never lowers the mover's score, and never changes the rival's.
@@ -148,7 +164,7 @@ pub fn Game.play(edit self, trade: Trade, move: Move) fails Refusal {
   claim @earned(trade.rival()) == (old self).earned(trade.rival())
 
   // Drawing level doesn't take the lead, so a tie goes to whoever got there first.
-  claim if move is not :resign and @earned(trade) == @earned(trade.rival()) {
+  claim if move is :lay(_) | :pass and @earned(trade) == @earned(trade.rival()) {
     @leader() == (old self).leader()
   }
 
@@ -170,6 +186,7 @@ pub fn Game.play(edit self, trade: Trade, move: Move) fails Refusal {
     }
     :pass => @passes_in_a_row += 1
     :resign => @resigned = trade
+    :time_out => @timed_out = trade
   }
 
   @turn = trade.rival()

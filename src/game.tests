@@ -53,6 +53,14 @@ test "a player who resigns loses, even when ahead or out of turn" {
   expect game.ending() == :resigned(:plumber) and game.leader() == :electrician
 }
 
+test "a player who runs out of time loses, even when ahead, but only on their own turn" {
+  var game = game_after("J1-G1 pass G1-F1 pass F1-F4 pass F4-F5 pass")
+  expect game.play(:electrician, :time_out) fails :not_your_turn
+  game.play(:plumber, :time_out)
+  expect game.ending() == :timed_out(:plumber) and game.leader() == :electrician
+  expect game.play(each(Trade.all), each(Move.pass, Move.resign, Move.time_out)) fails :game_over
+}
+
 test "a rival's job shows once it's finished, but not when it's lost" {
   finished = game_after("J1-G1 pass G1-F1 pass F1-F4 pass F4-F5")
   expect finished.view(:electrician).jobs.map(each => each.job) == [sink(), outlet()]

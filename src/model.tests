@@ -166,13 +166,14 @@ fn History.score(self, trade: Trade) -> Int { @score_after(@latest(), trade) }
 fn History.ending(self) -> Ending? {
   last = @latest()
   if last.move is :resign { return :resigned(last.trade) }
+  if last.move is :time_out { return :timed_out(last.trade) }
   if not last.statuses.has(:open) { return :no_open_jobs }
   if @turns.last_items(2).count(turn => turn.move is :pass) == 2 { :both_passed } else { none }
 }
 
-// Whoever was first to have the best score, unless somebody resigned.
+// Whoever was first to have the best score, unless somebody resigned or ran out of time.
 fn History.leader(self) -> Trade? {
-  if @latest().move is :resign {
+  if @latest().move is :resign | :time_out {
     return Trade.all.first_where(trade => trade != @latest().trade)
   }
 
@@ -206,11 +207,12 @@ fn expect_views_agree(history: History, duel: Game) {
   }
 }
 
-// The chances that each try is a useful piece, a pass or a resignation. The rest are random pieces.
-table Style | useful: F64 | pass: F64 | resign: F64 {
+// The chances that each try is a useful piece, a pass or a forfeit. The rest are random pieces.
+table Style | useful: F64 | pass: F64 | forfeit: F64 {
   aimless   | 0.05        | 0.001     | 0.0
   eager     | 0.6         | 0.02      | 0.0
   restless  | 0.3         | 0.06      | 0.004
+  stalling  | 0.6         | 0.02      | 0.02
 }
 
 // Plays a game to its end, and compares it with the model after every move.
@@ -225,9 +227,9 @@ fn play_against_model(seed: Int, style: Style) -> History {
     useful = if rng.chance(style.useful) { useful_piece(duel.view(trade)) } else { none }
     var move: Move = :lay(useful else random_piece(edit rng))
     if rng.chance(style.pass) { move = :pass }
-    if rng.chance(style.resign) {
-      move = :resign
-      if rng.chance(0.5) { trade = trade.rival() }
+    if rng.chance(style.forfeit) {
+      move = if style is :stalling { :time_out } else { :resign }
+      if move is :resign and rng.chance(0.5) { trade = trade.rival() }
     }
 
     if move is :lay(piece) {
@@ -260,4 +262,7 @@ test "the games against the model end in every way" {
     history => (history.leader(), history.score(:plumber) == history.score(:electrician))
   )
   expect Set.of(results).size == 5  // a draw, and each trade's wins on points and on a tie
+
+  stalled = List.filled_by(10, seed => play_against_model(seed, :stalling).ending())
+  expect Trade.all.all(trade => stalled.has(:timed_out(trade)))
 }

@@ -21,7 +21,7 @@ pub fn after_move(mover: Trade, move: Move, before: View, after: View) -> Text {
   var news = match move {
     :lay(piece) => "{name} laid {mover.material} from {piece.from} to {piece.to}.\n"
     :pass => "{name} passed.\n"
-    :resign => ""  // The ending says so.
+    :resign | :time_out => ""  // The ending says so.
   }
 
   for shown in after.jobs {
@@ -73,14 +73,15 @@ fn why_it_ended(ending: Ending) -> Text {
     :no_open_jobs => "every job is done or lost"
     :both_passed => "both players passed"
     :resigned(trade) => "the {trade} walked off the job"
+    :timed_out(trade) => "the {trade} ran out of time"
   }
 }
 
 fn verdict(view: View) -> Text {
   winner = view.leader else return "It's a draw."
   wins = if winner == view.viewer { "You win" } else { "The {winner} wins" }
-  is_tie =
-    view.score(:plumber) == view.score(:electrician) and view.ending is not some(:resigned(_))
+  is_tie = view.score(:plumber) == view.score(:electrician)
+    and view.ending is not some(:resigned(_) | :timed_out(_))
   if is_tie { "{wins}, as the first to that score." } else { "{wins}." }
 }
 

@@ -8,7 +8,12 @@ fn last_report(viewer: Trade, pieces: Str) -> List<Text> {
   var duel = game.Game(Deal { wall: wall_with(), jobs }), text = opening(duel.view(viewer))
   for word in pieces.words() {
     before = duel.view(viewer)
-    move: Move = if word == "pass" { :pass } else { :lay(piece(word)) }
+    move: Move = match word {
+      "pass" => :pass
+      "stall" => :time_out
+      else => :lay(piece(word))
+    }
+
     duel.play(before.turn, move)
     text = after_move(before.turn, move, before, duel.view(viewer))
   }
@@ -59,6 +64,16 @@ test "a finished job is announced, and a tie is explained" {
     "Score: you 2, the electrician 2.",
     "Game over: every job is done or lost.",
     "You win, as the first to that score.",
+  ]
+}
+
+test "a win on time at a level score isn't called a draw or a tie" {
+  expect last_report(:electrician, "stall") == [
+    "Your jobs: N3 for 2 (open).",
+    "The plumber's jobs: F5 for 2 (open).",
+    "Score: you 0, the plumber 0.",
+    "Game over: the plumber ran out of time.",
+    "You win.",
   ]
 }
 
