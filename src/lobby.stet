@@ -11,10 +11,12 @@ part proofs/outbox, proofs/lobby
 
 const already_playing = "you're already in a game"
 const output_added = tasks.Notify.new()
+const timer_set = tasks.Notify.new()
 
 pub shared port Shared = SharedState<Lobby>
 
 pub data PlayerId { number: Int }
+pub type TurnSeconds = Int where 2 <= it <= 3600
 
 type Place = idle | waiting(room: Text) | playing(Seat)
 data Seat { trade: Trade, game: PlayerId, rival: PlayerId }
@@ -23,29 +25,37 @@ data Seat { trade: Trade, game: PlayerId, rival: PlayerId }
 // read, and a rival can only move once between two of those.
 data Player { place: Place = :idle, outbox: Text = "" }
 
+data Timer { deadline: MonotonicTime }
+
 pub type Lobby {
   fixed_deal: Frozen<Deal>?,  // It's frozen so that a change doesn't copy it.
+  turn_seconds: TurnSeconds,
   arrivals: Int = 0,
   players: Table<PlayerId, Player> = Table(),
   waiting: Table<Text, PlayerId> = Table(),  // by room, where "" is the room for strangers
   games: Table<PlayerId, Game> = Table(),    // by plumber
+  timers: Table<PlayerId, Timer> = Table(),  // for each player whose turn it is
 }
 
 fn Lobby.visit_tables(edit self, edit visitor: Visitor) {
   @players.visit(edit visitor)
   @waiting.visit(edit visitor)
   @games.visit(edit visitor)
+  @timers.visit(edit visitor)
 }
 
-pub fn new(fixed_deal: Deal?) -> SharedState<Lobby> {
+pub fn new(fixed_deal: Deal?, turn_seconds: TurnSeconds) -> SharedState<Lobby> {
   shared_state.new(
-    Lobby { fixed_deal: fixed_deal.map(dealt => Frozen.of(dealt)) },
+    Lobby { fixed_deal: fixed_deal.map(dealt => Frozen.of(dealt)), turn_seconds },
     Lobby.visit_tables,
   )
 }
 
 // Wakes a connection when there's something in its player's outbox.
 pub fn output_signal(id: PlayerId) -> tasks.Notify { output_added.derive(id.number) }
+
+// Wakes the task that keeps a player's time when they get a new timer.
+pub fn timer_signal(id: PlayerId) -> tasks.Notify { timer_set.derive(id.number) }
 
 pub fn Lobby.tell(edit self, edit tx: Tx, id: PlayerId, text: Str) {
   claim @has_only_told(old self, id, text)
@@ -79,18 +89,18 @@ pub fn Lobby.arrive(edit self) -> PlayerId {
   id
 }
 
-pub fn Lobby.leave(edit self, edit tx: Tx, id: PlayerId) {
+pub fn Lobby.leave(edit self, edit tx: Tx, id: PlayerId, now: MonotonicTime) {
   match @players.at(id).place {
     :idle => {}
     :waiting(room) => @waiting.remove(room)
-    :playing(_) => @play(edit tx, id, :resign)
+    :playing(_) => @play(edit tx, id, :resign, now)
   }
 
   @players.remove(id)
 }
 
 // A player who is already waiting moves to the new room.
-pub fn Lobby.join(edit self, edit tx: Tx, id: PlayerId, room: Str) {
+pub fn Lobby.join(edit self, edit tx: Tx, id: PlayerId, room: Str, now: MonotonicTime) {
   claim if (old self).seat_of(id) is not none {
     @has_only_told(old self, id, apology(already_playing))
   }
@@ -102,7 +112,7 @@ pub fn Lobby.join(edit self, edit tx: Tx, id: PlayerId, room: Str) {
   }
 
   if @waiting.get(room) is some(host) {
-    @start_game(edit tx, host, id)
+    @start_game(edit tx, host, id, now)
     @waiting.remove(room)
   } else {
     @waiting.put(room, id)
@@ -111,7 +121,13 @@ pub fn Lobby.join(edit self, edit tx: Tx, id: PlayerId, room: Str) {
   }
 }
 
-fn Lobby.start_game(edit self, edit tx: Tx, plumber: PlayerId, electrician: PlayerId) {
+fn Lobby.start_game(
+  edit self,
+  edit tx: Tx,
+  plumber: PlayerId,
+  electrician: PlayerId,
+  now: MonotonicTime,
+) {
   // Each gets a trade of their own, and is shown only that trade's view.
   claim if plumber != electrician {
     @are_rivals(plumber, electrician)
@@ -130,10 +146,16 @@ fn Lobby.start_game(edit self, edit tx: Tx, plumber: PlayerId, electrician: Play
     rival: electrician,
   }) {
     @players.at_to_edit(id).place = :playing(seat)
-    @tell(edit tx, id, report.opening(duel.view(seat.trade)))
+    @tell(edit tx, id, report.opening(duel.view(seat.trade), @turn_seconds))
   }
 
   @games.put(plumber, duel)
+  @start_turn(edit tx, plumber, now)
+}
+
+fn Lobby.start_turn(edit self, edit tx: Tx, id: PlayerId, now: MonotonicTime) {
+  @timers.put(id, Timer { deadline: now + @turn_seconds * 1s })
+  tx.wake_all(timer_signal(id))
 }
 
 // A player's first screen gives away about 40 bits of the seed. If there weren't many more, trying
@@ -164,7 +186,7 @@ fn Lobby.surroundings(self, id: PlayerId) -> Text {
   }
 }
 
-pub fn Lobby.play(edit self, edit tx: Tx, mover: PlayerId, move: Move) {
+pub fn Lobby.play(edit self, edit tx: Tx, mover: PlayerId, move: Move, now: MonotonicTime) {
   // A refusal goes to the mover alone, and each player is told of a move from their own views.
   claim @has_reported(old self, mover, move)
 
@@ -196,9 +218,25 @@ pub fn Lobby.play(edit self, edit tx: Tx, mover: PlayerId, move: Move) {
     }
   }
 
-  if is_over { @games.remove(own.game) } else { @games.put(own.game, after) }
+  @timers.remove(mover)
+  if is_over {
+    @games.remove(own.game)
+    @timers.remove(own.rival)
+  } else {
+    @games.put(own.game, after)
+    @start_turn(edit tx, own.rival, now)
+  }
 }
 
 fn news_for(viewer: Trade, mover: Trade, move: Move, before: Game, after: Game) -> Text {
   report.after_move(mover, move, before.view(viewer), after.view(viewer))
+}
+
+// When check_timer will next have something to do.
+pub fn Lobby.next_alarm(self, id: PlayerId) -> MonotonicTime? { @timers.get(id)?.deadline }
+
+// Only this ends a turn on time, so a move at the last moment counts if it gets in first.
+pub fn Lobby.check_timer(edit self, edit tx: Tx, id: PlayerId, now: MonotonicTime) {
+  timer = @timers.get(id) else return
+  if now >= timer.deadline { @play(edit tx, id, :time_out, now) }
 }

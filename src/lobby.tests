@@ -1,26 +1,37 @@
 // The proofs about what a player is told suppose that rivals sit at the same game, and that nobody
-// else disturbs it. This compares the seating with a plain list, as players come and go.
+// else disturbs it. This compares the seating with a plain list, as players come and go and time
+// passes.
 type Who = Int where 0 <= it < 5
-type Action = join | join_attic | pass | resign | reconnect
+type Action = join | join_attic | pass | resign | reconnect | check_timer
 
-data Pair { plumber: PlayerId, electrician: PlayerId, passes: Int = 0 }
+const turn_seconds = 300
+const step_length = 60s
+
+data Pair { plumber: PlayerId, electrician: PlayerId, turn_start: MonotonicTime, passes: Int = 0 }
 data Seating { waiting: List<(PlayerId, Text)> = [], pairs: List<Pair> = [] }
 
 fn Pair.has(self, id: PlayerId) -> Bool { id == @plumber or id == @electrician }
 
-fn Seating.join(edit self, id: PlayerId, room: Str) {
+fn Pair.mover(self) -> PlayerId {
+  if @passes == 0 { @plumber } else { @electrician }
+}
+
+fn Seating.join(edit self, id: PlayerId, room: Str, now: MonotonicTime) {
   if @pairs.any(pair => pair.has(id)) { return }
   @waiting.retain(each => each.0 != id)
   if @waiting.find_where(each => each.1 == room) is some(at) {
-    @pairs.push(Pair { plumber: @waiting.remove(at).0, electrician: id })
+    @pairs.push(Pair { plumber: @waiting.remove(at).0, electrician: id, turn_start: now })
   } else {
     @waiting.push((id, room))
   }
 }
 
-fn Seating.pass(edit self, id: PlayerId) {
+fn Seating.pass(edit self, id: PlayerId, now: MonotonicTime) {
   for edit pair in @pairs {
-    if id == if pair.passes == 0 { pair.plumber } else { pair.electrician } { pair.passes += 1 }
+    if id == pair.mover() {
+      pair.passes += 1
+      pair.turn_start = now
+    }
   }
 
   @pairs.retain(pair => pair.passes < 2)
@@ -41,30 +52,37 @@ fn Seating.place_of(self, id: PlayerId) -> Place {
 test "players are seated as a plain list says, and only hear from their rivals" (
   steps: List<(Who, Action)>,
 ) {
-  var lobby = Lobby { fixed_deal: none }, tx = Tx.for_test(), seating = Seating {}
-  var ids = List.filled_by(5, _ => lobby.arrive())
+  var lobby = Lobby { fixed_deal: none, turn_seconds }, tx = Tx.for_test(), seating = Seating {}
+  var ids = List.filled_by(5, _ => lobby.arrive()), now = Clock.monotonic()
   for (who, action) in steps {
+    now += step_length
     id = ids[who]
     earlier_pairs = copy seating.pairs
     match action {
       :join | :join_attic => {
         room = if action is :join { "" } else { "attic" }
-        lobby.join(edit tx, id, room)
-        seating.join(id, room)
+        lobby.join(edit tx, id, room, now)
+        seating.join(id, room, now)
       }
       :pass => {
-        lobby.play(edit tx, id, :pass)
-        seating.pass(id)
+        lobby.play(edit tx, id, :pass, now)
+        seating.pass(id, now)
       }
       :resign => {
-        lobby.play(edit tx, id, :resign)
+        lobby.play(edit tx, id, :resign, now)
         seating.pairs.retain(pair => not pair.has(id))
       }
       :reconnect => {
-        lobby.leave(edit tx, id)
+        lobby.leave(edit tx, id, now)
         ids[who] = lobby.arrive()
         seating.pairs.retain(pair => not pair.has(id))
         seating.waiting.retain(each => each.0 != id)
+      }
+      :check_timer => {
+        lobby.check_timer(edit tx, id, now)
+        seating.pairs.retain(
+          pair => pair.mover() != id or now - pair.turn_start < turn_seconds * 1s
+        )
       }
     }
 
@@ -76,10 +94,12 @@ test "players are seated as a plain list says, and only hear from their rivals" 
 
     for pair in seating.pairs {
       expect (lobby.games.at(pair.plumber).view(:plumber).turn is :plumber) == (pair.passes == 0)
+      expect lobby.timers.at(pair.mover()).deadline == pair.turn_start + turn_seconds * 1s
     }
 
     // Nothing is kept for a game that has ended, or for a player who has gone.
     expect lobby.games.size() == seating.pairs.size and lobby.players.size() == ids.size
     expect lobby.waiting.size() == seating.waiting.size
+    expect lobby.timers.size() == seating.pairs.size
   }
 }

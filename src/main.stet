@@ -1,4 +1,4 @@
-// pipes-and-wires --listen HOST:PORT [--seed NUMBER]
+// pipes-and-wires --listen HOST:PORT [--seed NUMBER] [--turn-seconds NUMBER]
 //
 // A server on which a plumber and an electrician duel for the holes in one wall.
 
@@ -7,22 +7,23 @@ import net
 import tasks
 import server/listener
 import ./deal { Deal }
-import ./lobby { Shared }
+import ./lobby { Shared, TurnSeconds }
 import ./talk
 
 data Options is cli.Cli {
-  listen: net.Address,  // where players connect
-  seed: Int?,           // deals every game the same wall and jobs, for practice
+  listen: net.Address,              // where players connect
+  seed: Int?,                       // deals every game the same wall and jobs, for practice
+  turn_seconds: TurnSeconds = 300,  // how long a player has for each turn
 }
 
 // The exit code is 2 for a bad option, and 1 for any other failure.
 fn main() {
-  Options { listen: address, seed } = cli.read<Options>("pipes-and-wires")
-  serve(address, seed.map(deal.from_seed))
+  Options { listen: address, seed, turn_seconds } = cli.read<Options>("pipes-and-wires")
+  serve(address, seed.map(deal.from_seed), turn_seconds)
 }
 
-fn serve(address: net.Address, fixed_deal: Deal?) {
-  with Shared = lobby.new(fixed_deal) {
+fn serve(address: net.Address, fixed_deal: Deal?, turn_seconds: TurnSeconds) {
+  with Shared = lobby.new(fixed_deal, turn_seconds) {
     has_listened = listener.serve(
       address.host,
       address.port,

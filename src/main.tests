@@ -1,7 +1,10 @@
 // These tests run the real main on a simulated network and clock.
 import random
+import sim
 import tasks
-import server/scenarios { checkpoint, close, send_sigterm, wait, write_bytes, write_bytes_until }
+import server/scenarios {
+  Checkpoint, checkpoint, close, send_sigterm, wait, write_bytes, write_bytes_until,
+}
 import ./game { Game, View }
 import ./helpers { random_piece, useful_piece }
 import ./job { Job }
@@ -13,6 +16,11 @@ const too_quiet = "You've been quiet for too long. Goodbye.\n"
 const shutting_down = "The server is shutting down. Goodbye.\n"
 
 fn with_server(scenario: fn()) { scenarios.run(main, settings: arguments, scenario) }
+
+fn with_turns_of(length: Duration, scenario: fn()) {
+  seconds = "{length.seconds()}"
+  scenarios.run(main, settings: arguments + ["--seed", "1", "--turn-seconds", seconds], scenario)
+}
 
 // Sends text on the named connection, which stays open, and returns what arrives within a second.
 fn send(connection: Str, text: Str) -> Text {
@@ -133,7 +141,7 @@ fn overhear(viewer: Trade, dealt: Deal, lines: [Typed]) -> List<Text> {
   var heard = List<Text>()
   scenarios.run(
     () => {
-      serve(cli.read<Options>("test").listen, dealt)
+      serve(cli.read<Options>("test").listen, dealt, 300)
       0
     },
     settings: arguments,
@@ -281,10 +289,10 @@ test "if both resign at once, just one of them wins" with scenarios {
   })
 }
 
-test "a player may think for as long as they like" with scenarios {
-  with_server(() => {
+test "a player may think for the whole of a long turn" with scenarios {
+  with_turns_of(1h, () => {
     _ = start_game("ann", "bob")
-    wait(1h)
+    wait(59m)
     _ = send("ann", "pass\n")
     expect receive("bob").ends_with("Your turn.\n")
   })
@@ -400,9 +408,9 @@ test "a stall in the middle of a line ends the connection, and any wait" with sc
 }
 
 test "a player who stalls in the middle of a line loses the game" with scenarios {
-  with_server(() => {
+  with_turns_of(1h, () => {
     _ = start_game("ann", "bob")
-    wait(1h)  // Thinking doesn't count toward the stall.
+    wait(45m)  // Thinking doesn't count toward the stall.
     _ = send("ann", "lay J1")
     expect_dropped_after(10m, "ann")
     expect receive("bob").contains("the plumber walked off the job.\nYou win.\n")
@@ -410,7 +418,7 @@ test "a player who stalls in the middle of a line loses the game" with scenarios
 }
 
 test "a rival's move reaches a stalled player, and doesn't restart their clock" with scenarios {
-  with_server(() => {
+  with_turns_of(1h, () => {
     _ = start_game("ann", "bob")
     _ = send("bob", "lay J7")
     wait(5m)
@@ -421,7 +429,7 @@ test "a rival's move reaches a stalled player, and doesn't restart their clock" 
 }
 
 test "a slow line counts if no pause in it is ten minutes long" with scenarios {
-  with_server(() => {
+  with_turns_of(1h, () => {
     _ = start_game("ann", "bob")
     for part in ["lay ", "J1 "] {
       expect send("ann", part) == ""
@@ -433,7 +441,7 @@ test "a slow line counts if no pause in it is ten minutes long" with scenarios {
 }
 
 test "a player whose game ends after a long wait can accept the invitation to join" with scenarios {
-  with_server(() => {
+  with_turns_of(1h, () => {
     _ = start_game("ann", "bob")
     _ = send("ann", "pass\n")
     wait(11m)
@@ -451,13 +459,13 @@ test "a player whose game ends after a long wait can accept the invitation to jo
 test "a player has ten minutes after a game, however it ends and however long they waited"
     with scenarios {
   set_time_limit(120s)
-  with_server(() => {
+  with_turns_of(1h, () => {
     _ = send("ann", "join\n")
     wait(each(0s, 1h))
     _ = send("bob", "join\n")
     last_line = each("pass\n", "resign\n", "quit\n", "")
     if last_line == "pass\n" { _ = send("ann", "pass\n") }
-    wait(each(0s, 4m, 1h))
+    wait(each(0s, 4m, 59m))
 
     if last_line.is_empty() { close("bob") } else { _ = send("bob", last_line) }
     expect receive("ann").ends_with(invitation)
@@ -473,5 +481,160 @@ test "a shutdown doesn't wait for an idle client" with scenarios {
     expect since.exit_codes() == [0]
     elapsed_ms = checkpoint().at - since.at
     expect elapsed_ms < 1000
+  })
+}
+
+const seven_moves: [Str] = ["J1 J4", "J7 M7", "J4 M4", "M7 P7", "M4 P4", "J7 G7", "M4 M5"]
+
+// Starts a game between ann and bob, who have both read their first screens, and returns its start.
+fn start_timed_game() -> Checkpoint {
+  _ = send("ann", "join\n")
+  start = checkpoint()
+  _ = send("bob", "join\n")
+  _ = receive("ann")
+  start
+}
+
+fn time_since(start: Checkpoint) -> Duration { (checkpoint().at - start.at) * 1ms }
+
+fn wait_until(elapsed: Duration, start: Checkpoint) { wait(elapsed - time_since(start)) }
+
+// Returns what the connection is sent that long after the start, and expects nothing before.
+fn receive_at(elapsed: Duration, start: Checkpoint, connection: Str) -> Text {
+  wait_until(elapsed - 200ms, start)
+  expect write_bytes(connection, "", 190ms).bytes().is_empty()
+  write_bytes(connection, "", 100ms).bytes().utf8_lossy()
+}
+
+// Plays each move that far into its turn, and returns when the last was made.
+fn play_slowly(moves: [Str], delay: Duration) -> Checkpoint {
+  var turn_start = start_timed_game()
+  for i, move in moves {
+    (mover, rival) = if i % 2 == 0 { ("ann", "bob") } else { ("bob", "ann") }
+    wait_until(delay, turn_start)
+    turn_start = checkpoint()
+    expect send(mover, "{move}\n").contains("Waiting for the")
+    expect receive(rival).ends_with("Your turn.\n")
+  }
+
+  turn_start
+}
+
+fn out_of_time(loser: Trade, verdict: Str) -> Text {
+  "Game over: the {loser} ran out of time.\n{verdict}\n{invitation}"
+}
+
+test "a losing player who stops moving runs out of time" with scenarios {
+  with_turns_of(2s, () => {
+    ann = receive_at(2s, play_slowly(seven_moves, 300ms), "ann")
+    bob = receive("bob")
+    expect ann.ends_with(
+      "Score: you 4, the electrician 0.\n" + out_of_time(:electrician, "You win.")
+    )
+    expect bob.ends_with(out_of_time(:electrician, "The plumber wins."))
+    expect ann.contains("The electrician's jobs: F2") and bob.contains("The plumber's jobs:")
+    expect not (ann + bob).contains("One minute left.")
+  })
+}
+
+test "each turn has its own time, and the leader can run out of it too" with scenarios {
+  with_turns_of(2s, () => {
+    ann = receive_at(2s, play_slowly(seven_moves + ["pass"], 1.5s), "ann")
+    expect ann.ends_with(
+      "Score: you 4, the electrician 0.\n" + out_of_time(:plumber, "The electrician wins.")
+    )
+  })
+}
+
+test "other commands, mistakes and unfinished lines don't stop the clock" with scenarios {
+  with_turns_of(2s, () => {
+    start = start_timed_game()
+    for i, text in ["look\n", "A1 B1\n", "xyzzy\n", "J1 J"] {
+      wait_until((i + 1) * 400ms, start)
+      _ = write_bytes("ann", text, 50ms)
+    }
+
+    expect receive_at(2s, start, "bob").ends_with(out_of_time(:plumber, "You win."))
+    expect receive("ann").ends_with(out_of_time(:plumber, "The electrician wins."))
+    expect send("ann", "4\n") == "Sorry, you aren't in a game.\n"
+  })
+}
+
+test "a player who stops reading doesn't stop the clock, whoever's turn it is" with scenarios {
+  with_turns_of(2s, () => {
+    (flooder, reader, verdict) =
+      each(("ann", "bob", "You win."), ("bob", "ann", "The electrician wins."))
+    start = start_timed_game()
+    _ = write_bytes(flooder, "rules\n".repeat(300), 0s)
+    expect receive_at(2s, start, reader).ends_with(out_of_time(:plumber, verdict))
+    expect receive(flooder).count("Game over: the plumber ran out of time.") == 1
+  })
+}
+
+test "the clock of a game that has ended doesn't run in the next" with scenarios {
+  with_turns_of(2s, () => {
+    wait_until(1.5s, start_timed_game())
+    _ = send(each("ann", "bob"), "resign\n")
+    wait_until(1.5s, start_timed_game())
+    expect send("ann", "J1 J4\n").contains("You laid pipe from J1 to J4.")
+  })
+}
+
+test "both players are told the same outcome of a line at the last moment" with scenarios {
+  with_turns_of(2s, () => {
+    (sender, line) = each(("ann", "J1 J4\n"), ("ann", "resign\n"), ("bob", "resign\n"))
+    wait_until(1.9s + each(-2..=2) * 1ms, start_timed_game())
+    [ann, bob] = simulate(only: [], () => {
+      sim.set_max_delay(0s)
+      tasks.map(["ann", "bob"], name => {
+        _ = tasks.sleep(100ms)
+        text = if name == sender { line } else { "" }
+        write_bytes_until(name, text, 5s, _ => false).bytes().utf8_lossy()
+      })
+    }) else panic("there are two players")
+
+    ending = if line == "resign\n" and not (ann + bob).contains("Sorry, you aren't in a game.") {
+      "walked off the job"
+    } else if ann.contains("You laid pipe") {
+      "the electrician ran out of time"
+    } else {
+      "the plumber ran out of time"
+    }
+
+    expect [ann, bob].all(text => text.count("Game over") == 1 and text.contains(ending))
+    expect ann.contains("laid pipe") == bob.contains("laid pipe")
+    expect ann.contains("You win.") != bob.contains("You win.")
+  })
+}
+
+test "a move counts until the last moment, and not after it" with scenarios {
+  with_turns_of(2s, () => {
+    lateness = each(-4..=4) * 1ms
+    wait_until(2s + lateness, start_timed_game())
+    has_counted = send("ann", "J1 J4\n").contains("You laid pipe")
+    expect receive("bob").contains("ran out of time") != has_counted
+
+    // The simulated network takes one or two milliseconds to deliver each line.
+    if lateness.abs() > 1ms { expect has_counted == (lateness < 0s) }
+  })
+}
+
+test "time that runs out during a shutdown decides nothing" with scenarios {
+  with_turns_of(2s, () => {
+    start = start_timed_game()
+    for name in ["ann", "bob"] { _ = write_bytes(name, "lo", 100ms) }
+    during_shutdown(() => {
+      _ = tasks.sleep(2.5s - time_since(start))
+      expect send("bob", "ok\n").ends_with("Waiting for the plumber.\n{shutting_down}")
+      expect send("ann", "ok\n").ends_with("Your turn.\n{shutting_down}")
+    })
+  })
+}
+
+test "a turn's length has to be from 2 to 3600 seconds" with scenarios {
+  scenarios.run(main, autostart: false, () => {
+    length = each("1", "3601", "soon", "0", "-5", "2.5")
+    ended = scenarios.run_command("{arguments.join(" ")} --turn-seconds {length}")
+    expect ended.exit_code == 2 and ended.stdout == ""
   })
 }

@@ -7,11 +7,12 @@ import ./work { Trade }
 
 const legend = "S sink  D drain  ══ pipe   O outlet  P panel  ── wire   : under a joint"
 
-pub fn opening(view: View) -> Text {
+pub fn opening(view: View, turn_seconds: Int) -> Text {
   trade = view.viewer
   screen(view, """
     You are the {trade}. Join the {trade.fixture_name}s in [brackets] to the {trade.hub_name} at {trade.hub}.
     To lay a piece, name its ends, as in "lay {trade.hub} G{trade.hub.row + 1}".
+    You have {turn_seconds} seconds for each turn.
 
     """)
 }

@@ -5,7 +5,7 @@ import ./job { Job }
 // What the viewer reads under the wall, after the last of these pieces.
 fn last_report(viewer: Trade, pieces: Str) -> List<Text> {
   jobs = wall_with().fixtures.map((fixture, trade) => Job { trade, fixture })
-  var duel = game.Game(Deal { wall: wall_with(), jobs }), text = opening(duel.view(viewer))
+  var duel = game.Game(Deal { wall: wall_with(), jobs }), text = opening(duel.view(viewer), 45)
   for word in pieces.words() {
     before = duel.view(viewer)
     move: Move = match word {
@@ -25,6 +25,7 @@ test "the opening says what to do" {
   expect last_report(:electrician, "") == [
     "You are the electrician. Join the outlets in [brackets] to the panel at J7.",
     `To lay a piece, name its ends, as in "lay J7 G7".`,
+    "You have 45 seconds for each turn.",
     "Your jobs: N3 for 2 (open).",
     "Score: you 0, the plumber 0.",
     "Waiting for the plumber.",

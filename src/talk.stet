@@ -1,4 +1,5 @@
-// Handles one connection: it reads each line, and sends what the player has to be told.
+// Handles one connection: it reads each line, sends what the player has to be told, and keeps their
+// time.
 import net
 import shared_state { Tx }
 import tasks
@@ -33,21 +34,49 @@ unique type Presence { id: PlayerId } cleanup leave(id)
 fn leave(id: PlayerId) {
   // A shutdown ends connections one by one, and whoever's goes first hasn't resigned.
   if listener.is_draining() { return }
-  shared_state.change(Shared, (state, tx) => state.leave(edit tx, id))
+  shared_state.change(Shared, (state, tx) => state.leave(edit tx, id, Clock.monotonic()))
 }
 
 pub fn handle_connection(edit connection: listener.Connection) {
   presence = Presence { id: shared_state.change(Shared, (state, _) => state.arrive()) }
+  tasks.cancel_when(() => converse(edit connection, presence.id), () => keep_time(presence.id))
+}
+
+// This has a task of its own, since converse can be stuck sending to a client that doesn't read.
+fn keep_time(id: PlayerId) {
+  while not tasks.is_canceled() {
+    // Time that runs out during a shutdown decides nothing. Returning would end the connection.
+    if listener.is_draining() {
+      _ = tasks.sleep(forever)
+    } else {
+      shared_state.change(Shared, (state, tx) => state.check_timer(edit tx, id, Clock.monotonic()))
+      wait_for_alarm(id)
+    }
+  }
+}
+
+// Returns early if the player gets a new timer.
+fn wait_for_alarm(id: PlayerId) {
+  alarm = shared_state.read(Shared, state => state.next_alarm(id))
+  _ = lobby.timer_signal(id).wait_until(
+    if alarm is some(due) { due - Clock.monotonic() } else { forever },
+    () => shared_state.read(Shared, state => state.next_alarm(id) != alarm),
+  )
+}
+
+fn converse(edit connection: listener.Connection, id: PlayerId) {
   connection.send(greeting)
 
   var is_staying = true
   while is_staying {
-    if next_line(edit connection, presence.id) is some(line) {
-      is_staying =
-        shared_state.change(Shared, (state, tx) => obey(edit state, edit tx, presence.id, line))
+    if next_line(edit connection, id) is some(line) {
+      is_staying = shared_state.change(
+        Shared,
+        (state, tx) => obey(edit state, edit tx, id, line, Clock.monotonic()),
+      )
     }
 
-    connection.send(shared_state.change(Shared, (state, _) => state.take_output(presence.id)))
+    connection.send(shared_state.change(Shared, (state, _) => state.take_output(id)))
   }
 }
 
@@ -62,7 +91,7 @@ fn next_line(edit connection: listener.Connection, id: PlayerId) -> List<u8>? {
     return connection.read_line(max_line_size)
   }
 
-  // There's no clock on a turn or on a wait for a rival. TCP keepalive drops a dead connection.
+  // Turns have their own timers, and a wait for a rival has no limit. TCP keepalive drops the dead.
   connection.idle_timeout = forever
   connection.read_line_or(
     max_line_size,
@@ -73,15 +102,15 @@ fn next_line(edit connection: listener.Connection, id: PlayerId) -> List<u8>? {
 
 // Returns false if the player has quit. A line that isn't a command doesn't end the connection,
 // since a typo would then lose the game. The listener turns away browsers by itself.
-fn obey(edit state: Lobby, edit tx: Tx, id: PlayerId, line: [u8]) -> Bool {
+fn obey(edit state: Lobby, edit tx: Tx, id: PlayerId, line: [u8], now: MonotonicTime) -> Bool {
   request = command.parse(line) catch mistake {
     state.refuse(edit tx, id, mistake.message)
     return true
   }
 
   match request {
-    :join(room) => state.join(edit tx, id, room)
-    :play(move) => state.play(edit tx, id, move)
+    :join(room) => state.join(edit tx, id, room, now)
+    :play(move) => state.play(edit tx, id, move, now)
     :look => state.look(edit tx, id)
     :help => state.tell(edit tx, id, help)
     :rules => state.tell(edit tx, id, rules)

@@ -59,7 +59,8 @@ spec fn Lobby.are_rivals(self, one: PlayerId, other: PlayerId) -> Bool {
 spec fn Lobby.has_welcomed(self, earlier: Lobby, id: PlayerId, trade: Trade) -> Bool {
   @seat_of(id)?.trade == trade
     and @game_of(id) is some(duel)
-    and @outbox_of(id) == earlier.outbox_of(id) + report.opening(duel.view(trade)).bytes
+    and @outbox_of(id)
+      == earlier.outbox_of(id) + report.opening(duel.view(trade), earlier.turn_seconds).bytes
 }
 
 // Whether the mover and their rival have each been told of the move, and either keep their seats or
