@@ -10,6 +10,7 @@ import ./work { Trade }
 part proofs/outbox, proofs/lobby
 
 const already_playing = "you're already in a game"
+const one_minute_left = "One minute left.\n"
 const output_added = tasks.Notify.new()
 const timer_set = tasks.Notify.new()
 
@@ -25,7 +26,8 @@ data Seat { trade: Trade, game: PlayerId, rival: PlayerId }
 // read, and a rival can only move once between two of those.
 data Player { place: Place = :idle, outbox: Text = "" }
 
-data Timer { deadline: MonotonicTime }
+// `warning` is when to tell the player that a minute is left, if that has yet to be done.
+data Timer { deadline: MonotonicTime, warning: MonotonicTime? = none }
 
 pub type Lobby {
   fixed_deal: Frozen<Deal>?,  // It's frozen so that a change doesn't copy it.
@@ -154,7 +156,9 @@ fn Lobby.start_game(
 }
 
 fn Lobby.start_turn(edit self, edit tx: Tx, id: PlayerId, now: MonotonicTime) {
-  @timers.put(id, Timer { deadline: now + @turn_seconds * 1s })
+  deadline = now + @turn_seconds * 1s
+  warning = if @turn_seconds > 60 { some(deadline - 1m) } else { none }
+  @timers.put(id, Timer { deadline, warning })
   tx.wake_all(timer_signal(id))
 }
 
@@ -233,10 +237,18 @@ fn news_for(viewer: Trade, mover: Trade, move: Move, before: Game, after: Game) 
 }
 
 // When check_timer will next have something to do.
-pub fn Lobby.next_alarm(self, id: PlayerId) -> MonotonicTime? { @timers.get(id)?.deadline }
+pub fn Lobby.next_alarm(self, id: PlayerId) -> MonotonicTime? {
+  timer = try @timers.get(id)
+  timer.warning else timer.deadline
+}
 
 // Only this ends a turn on time, so a move at the last moment counts if it gets in first.
 pub fn Lobby.check_timer(edit self, edit tx: Tx, id: PlayerId, now: MonotonicTime) {
   timer = @timers.get(id) else return
-  if now >= timer.deadline { @play(edit tx, id, :time_out, now) }
+  if now >= timer.deadline {
+    @play(edit tx, id, :time_out, now)
+  } else if timer.warning is some(due) and now >= due {
+    @timers.at_to_edit(id).warning = none
+    @tell(edit tx, id, one_minute_left)
+  }
 }

@@ -580,6 +580,40 @@ test "the clock of a game that has ended doesn't run in the next" with scenarios
   })
 }
 
+test "a turn lasts five minutes, and only its player is warned of the last one" with scenarios {
+  scenarios.run(main, settings: arguments + ["--seed", "1"], () => {
+    length = "\nYou have 300 seconds for each turn.\nYour jobs:"
+    _ = send("ann", "join\n")
+    start = checkpoint()
+    expect send("bob", "join\n").contains(length) and receive("ann").contains(length)
+
+    expect receive_at(240s, start, "ann") == "One minute left.\n"
+    expect receive("bob") == ""
+    wait_until(299s, start)
+    moved = send("ann", "J1 J4\n")
+    expect moved.contains("You laid pipe from J1 to J4.")
+    expect not moved.contains("One minute") and not moved.contains("seconds for each turn")
+    expect receive("bob").ends_with("Your turn.\n")
+
+    expect receive_at(539s, start, "bob") == "One minute left.\n"
+    expect receive("ann") == ""
+    expect receive_at(599s, start, "bob").ends_with(out_of_time(:electrician, "The plumber wins."))
+  })
+}
+
+test "there's one warning in each turn, if turns are longer than a minute" with scenarios {
+  (length, warnings) = each((60s, 0), (61s, 1))
+  with_turns_of(length, () => {
+    _ = start_timed_game()
+    for (mover, move) in [("ann", "J1 J4"), ("bob", "J7 M7"), ("ann", "J4 M4")] {
+      wait(30s)
+      heard = send(mover, "look\n")
+      wait(29s)
+      expect (heard + send(mover, "{move}\n")).count("One minute left.") == warnings
+    }
+  })
+}
+
 test "both players are told the same outcome of a line at the last moment" with scenarios {
   with_turns_of(2s, () => {
     (sender, line) = each(("ann", "J1 J4\n"), ("ann", "resign\n"), ("bob", "resign\n"))
