@@ -6,3 +6,6 @@ resign       Give up the game.
 look         Draw the wall again. An empty line does that too.
 rules        Explain the game.
 quit         Leave, which gives up any game that you're in.
+
+While you wait to be joined, you're disconnected ten minutes after your last
+line. Any line, even an empty one, starts the ten minutes again.

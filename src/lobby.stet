@@ -9,6 +9,7 @@ import ./work { Trade }
 
 part proofs/outbox, proofs/lobby
 
+const max_wait = 10m
 const already_playing = "you're already in a game"
 const one_minute_left = "One minute left.\n"
 const output_added = tasks.Notify.new()
@@ -24,7 +25,7 @@ data Seat { trade: Trade, game: PlayerId, rival: PlayerId }
 
 // The outbox stays small without a limit: it's emptied before each of the player's own commands is
 // read, and a rival can only move once between two of those.
-data Player { place: Place = :idle, outbox: Text = "" }
+data Player { place: Place = :idle, outbox: Text = "", is_dismissed: Bool = false }
 
 // `warning` is when to tell the player that a minute is left, if that has yet to be done.
 data Timer { deadline: MonotonicTime, warning: MonotonicTime? = none }
@@ -36,7 +37,7 @@ pub type Lobby {
   players: Table<PlayerId, Player> = Table(),
   waiting: Table<Text, PlayerId> = Table(),  // by room, where "" is the room for strangers
   games: Table<PlayerId, Game> = Table(),    // by plumber
-  timers: Table<PlayerId, Timer> = Table(),  // for each player whose turn it is
+  timers: Table<PlayerId, Timer> = Table(),  // for each player who is waiting, or is to move
 }
 
 fn Lobby.visit_tables(edit self, edit visitor: Visitor) {
@@ -84,6 +85,9 @@ pub fn Lobby.take_output(edit self, id: PlayerId) -> Text {
 
 pub fn Lobby.is_idle(self, id: PlayerId) -> Bool { @players.at(id).place is :idle }
 
+// Whether the player has waited for too long, and has been told goodbye.
+pub fn Lobby.is_dismissed(self, id: PlayerId) -> Bool { @players.at(id).is_dismissed }
+
 pub fn Lobby.arrive(edit self) -> PlayerId {
   @arrivals += 1
   id = PlayerId { number: @arrivals }
@@ -99,6 +103,7 @@ pub fn Lobby.leave(edit self, edit tx: Tx, id: PlayerId, now: MonotonicTime) {
   }
 
   @players.remove(id)
+  @timers.remove(id)
 }
 
 // A player who is already waiting moves to the new room.
@@ -119,7 +124,15 @@ pub fn Lobby.join(edit self, edit tx: Tx, id: PlayerId, room: Str, now: Monotoni
   } else {
     @waiting.put(room, id)
     @players.at_to_edit(id).place = :waiting(room)
+    @restart_wait(edit tx, id, now)
     @look(edit tx, id)
+  }
+}
+
+// Does nothing unless the player is waiting to be joined.
+pub fn Lobby.restart_wait(edit self, edit tx: Tx, id: PlayerId, now: MonotonicTime) {
+  if @players.at(id).place is :waiting(_) {
+    @set_timer(edit tx, id, Timer { deadline: now + max_wait })
   }
 }
 
@@ -152,13 +165,18 @@ fn Lobby.start_game(
   }
 
   @games.put(plumber, duel)
+  @timers.remove(electrician)  // They may have been waiting in another room.
   @start_turn(edit tx, plumber, now)
 }
 
 fn Lobby.start_turn(edit self, edit tx: Tx, id: PlayerId, now: MonotonicTime) {
   deadline = now + @turn_seconds * 1s
   warning = if @turn_seconds > 60 { some(deadline - 1m) } else { none }
-  @timers.put(id, Timer { deadline, warning })
+  @set_timer(edit tx, id, Timer { deadline, warning })
+}
+
+fn Lobby.set_timer(edit self, edit tx: Tx, id: PlayerId, timer: Timer) {
+  @timers.put(id, timer)
   tx.wake_all(timer_signal(id))
 }
 
@@ -246,9 +264,23 @@ pub fn Lobby.next_alarm(self, id: PlayerId) -> MonotonicTime? {
 pub fn Lobby.check_timer(edit self, edit tx: Tx, id: PlayerId, now: MonotonicTime) {
   timer = @timers.get(id) else return
   if now >= timer.deadline {
-    @play(edit tx, id, :time_out, now)
+    match @players.at(id).place {
+      :idle => panic("an idle player has no timer")
+      :waiting(room) => @dismiss(edit tx, id, room)
+      :playing(_) => @play(edit tx, id, :time_out, now)
+    }
   } else if timer.warning is some(due) and now >= due {
     @timers.at_to_edit(id).warning = none
     @tell(edit tx, id, one_minute_left)
   }
+}
+
+// The room is emptied at once, so that nobody is paired with a connection that's about to end.
+fn Lobby.dismiss(edit self, edit tx: Tx, id: PlayerId, room: Str) {
+  @waiting.remove(room)
+  @timers.remove(id)
+  edit player = @players.at_to_edit(id)
+  player.place = :idle
+  player.is_dismissed = true
+  @tell(edit tx, id, "Nobody has joined you. Goodbye.\n")
 }

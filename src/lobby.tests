@@ -5,10 +5,11 @@ type Who = Int where 0 <= it < 5
 type Action = join | join_attic | pass | resign | reconnect | check_timer
 
 const turn_seconds = 300
-const step_length = 60s
+const step_length = 100s
 
 data Pair { plumber: PlayerId, electrician: PlayerId, turn_start: MonotonicTime, passes: Int = 0 }
-data Seating { waiting: List<(PlayerId, Text)> = [], pairs: List<Pair> = [] }
+data Waiter { id: PlayerId, room: Text, since: MonotonicTime }
+data Seating { waiting: List<Waiter> = [], pairs: List<Pair> = [] }
 
 fn Pair.has(self, id: PlayerId) -> Bool { id == @plumber or id == @electrician }
 
@@ -18,11 +19,11 @@ fn Pair.mover(self) -> PlayerId {
 
 fn Seating.join(edit self, id: PlayerId, room: Str, now: MonotonicTime) {
   if @pairs.any(pair => pair.has(id)) { return }
-  @waiting.retain(each => each.0 != id)
-  if @waiting.find_where(each => each.1 == room) is some(at) {
-    @pairs.push(Pair { plumber: @waiting.remove(at).0, electrician: id, turn_start: now })
+  @waiting.retain(each => each.id != id)
+  if @waiting.find_where(each => each.room == room) is some(at) {
+    @pairs.push(Pair { plumber: @waiting.remove(at).id, electrician: id, turn_start: now })
   } else {
-    @waiting.push((id, room))
+    @waiting.push(Waiter { id, room, since: now })
   }
 }
 
@@ -38,7 +39,7 @@ fn Seating.pass(edit self, id: PlayerId, now: MonotonicTime) {
 }
 
 fn Seating.place_of(self, id: PlayerId) -> Place {
-  if @waiting.first_where(each => each.0 == id) is some(each) { return :waiting(each.1) }
+  if @waiting.first_where(each => each.id == id) is some(each) { return :waiting(each.room) }
   Pair { plumber, electrician, .. } = @pairs.first_where(pair => pair.has(id)) else return :idle
   :playing(
     if id == plumber {
@@ -76,13 +77,20 @@ test "players are seated as a plain list says, and only hear from their rivals" 
         lobby.leave(edit tx, id, now)
         ids[who] = lobby.arrive()
         seating.pairs.retain(pair => not pair.has(id))
-        seating.waiting.retain(each => each.0 != id)
+        seating.waiting.retain(each => each.id != id)
       }
       :check_timer => {
         lobby.check_timer(edit tx, id, now)
         seating.pairs.retain(
           pair => pair.mover() != id or now - pair.turn_start < turn_seconds * 1s
         )
+        overdue = seating.waiting.find_where(each => each.id == id and now - each.since >= 10m)
+        expect lobby.is_dismissed(id) == (overdue is not none)
+        if overdue is some(at) {
+          _ = seating.waiting.remove(at)
+          lobby.leave(edit tx, id, now)
+          ids[who] = lobby.arrive()
+        }
       }
     }
 
@@ -100,6 +108,6 @@ test "players are seated as a plain list says, and only hear from their rivals" 
     // Nothing is kept for a game that has ended, or for a player who has gone.
     expect lobby.games.size() == seating.pairs.size and lobby.players.size() == ids.size
     expect lobby.waiting.size() == seating.waiting.size
-    expect lobby.timers.size() == seating.pairs.size
+    expect lobby.timers.size() == seating.pairs.size + seating.waiting.size
   }
 }

@@ -13,6 +13,7 @@ import ./work { Trade }
 const arguments: [Str] = ["--listen", "127.0.0.1:8090"]
 const invitation = "Type \"join\" to start a game.\n"
 const too_quiet = "You've been quiet for too long. Goodbye.\n"
+const nobody_joined = "Nobody has joined you. Goodbye.\n"
 const shutting_down = "The server is shutting down. Goodbye.\n"
 
 fn with_server(scenario: fn()) { scenarios.run(main, settings: arguments, scenario) }
@@ -29,6 +30,11 @@ fn send(connection: Str, text: Str) -> Text {
 
 fn receive(connection: Str) -> Text { send(connection, "") }
 
+// Returns all that arrives in the next five seconds.
+fn send_and_listen(connection: Str, text: Str) -> Text {
+  write_bytes_until(connection, text, 5s, reply => reply.is_closed()).bytes().utf8_lossy()
+}
+
 // Returns the plumber's first screen.
 fn start_game(plumber: Str, electrician: Str) -> Text {
   _ = send(plumber, "join\n")
@@ -37,13 +43,13 @@ fn start_game(plumber: Str, electrician: Str) -> Text {
 }
 
 // The margin allows for the second that each silent `receive` takes.
-fn expect_dropped_after(silence: Duration, connection: Str) {
+fn expect_dropped_after(silence: Duration, connection: Str, goodbye: Str = too_quiet) {
   margin = 5s
   wait(silence - margin)
   expect receive(connection) == ""
   wait(margin)
   reply = write_bytes(connection, "", 1s)
-  expect reply.bytes() == too_quiet and reply.is_closed()
+  expect reply.bytes() == goodbye and reply.is_closed()
 }
 
 test "a visitor is greeted, is forgiven a typo, and can quit" with scenarios {
@@ -61,6 +67,8 @@ test "a visitor can read the commands and the rules" with scenarios {
   with_server(() => {
     expect send("ann", "help\n").contains("join ROOM")
     expect send("ann", "rules\n").contains("never rises")
+    expect send("ann", "help\n").contains("disconnected ten minutes after your last")
+    expect send("ann", "rules\n").contains("If your time runs out, you lose")
   })
 }
 
@@ -389,11 +397,13 @@ test "a visitor's ten minutes start again with each line" with scenarios {
   })
 }
 
-test "a player may wait for a rival for as long as they like" with scenarios {
+test "a player may wait for a rival for as long as they keep typing" with scenarios {
   with_server(() => {
-    _ = send("ann", "join\n")
-    wait(24h)
-    expect receive("ann") == ""
+    for line in ["join", "", "qiut", "pass", "help", "join attic", "join"] {
+      expect not send("ann", "{line}\n").contains("Goodbye")
+      wait(599s)
+    }
+
     expect send("bob", "join\n").contains("You are the electrician.")
     expect receive("ann").contains("You are the plumber.")
   })
@@ -401,34 +411,36 @@ test "a player may wait for a rival for as long as they like" with scenarios {
 
 test "a stall in the middle of a line ends the connection, and any wait" with scenarios {
   with_server(() => {
-    _ = send("ann", each("jo", "join\nlo"))
-    expect_dropped_after(10m, "ann")
+    (text, goodbye) = each(("jo", too_quiet), ("join\nlo", nobody_joined))
+    _ = send("ann", text)
+    expect_dropped_after(10m, "ann", goodbye)
     expect send("bob", "join\n").ends_with("Waiting for someone to join you.\n")
   })
 }
 
-test "a player who stalls in the middle of a line loses the game" with scenarios {
+test "a player who stalls in the middle of a line loses when their turn is up" with scenarios {
   with_turns_of(1h, () => {
-    _ = start_game("ann", "bob")
-    wait(45m)  // Thinking doesn't count toward the stall.
+    start = start_timed_game()
     _ = send("ann", "lay J1")
+    expect receive_at(1h, start, "bob").ends_with(out_of_time(:plumber, "You win."))
+    expect receive("ann").ends_with(invitation)
     expect_dropped_after(10m, "ann")
-    expect receive("bob").contains("the plumber walked off the job.\nYou win.\n")
   })
 }
 
-test "a rival's move reaches a stalled player, and doesn't restart their clock" with scenarios {
+test "a player who has begun a line isn't dropped while their rival thinks" with scenarios {
   with_turns_of(1h, () => {
     _ = start_game("ann", "bob")
     _ = send("bob", "lay J7")
-    wait(5m)
+    wait(each(5m, 30m))
     _ = send("ann", "pass\n")
     expect receive("bob").ends_with("Your turn.\n")
-    expect_dropped_after(5m, "bob")
+    wait(30m)
+    expect send("bob", " G7\n").contains("You laid wire from J7 to G7.")
   })
 }
 
-test "a slow line counts if no pause in it is ten minutes long" with scenarios {
+test "a slow line counts if it ends within the turn" with scenarios {
   with_turns_of(1h, () => {
     _ = start_game("ann", "bob")
     for part in ["lay ", "J1 "] {
@@ -461,7 +473,7 @@ test "a player has ten minutes after a game, however it ends and however long th
   set_time_limit(120s)
   with_turns_of(1h, () => {
     _ = send("ann", "join\n")
-    wait(each(0s, 1h))
+    wait(each(0s, 9m))
     _ = send("bob", "join\n")
     last_line = each("pass\n", "resign\n", "quit\n", "")
     if last_line == "pass\n" { _ = send("ann", "pass\n") }
@@ -622,8 +634,7 @@ test "both players are told the same outcome of a line at the last moment" with 
       sim.set_max_delay(0s)
       tasks.map(["ann", "bob"], name => {
         _ = tasks.sleep(100ms)
-        text = if name == sender { line } else { "" }
-        write_bytes_until(name, text, 5s, _ => false).bytes().utf8_lossy()
+        send_and_listen(name, if name == sender { line } else { "" })
       })
     }) else panic("there are two players")
 
@@ -670,5 +681,53 @@ test "a turn's length has to be from 2 to 3600 seconds" with scenarios {
     length = each("1", "3601", "soon", "0", "-5", "2.5")
     ended = scenarios.run_command("{arguments.join(" ")} --turn-seconds {length}")
     expect ended.exit_code == 2 and ended.stdout == ""
+  })
+}
+
+test "an abandoned wait ends and empties its room, but a game lifts that limit" with scenarios {
+  with_turns_of(1h, () => {
+    start = checkpoint()
+    _ = send("ann", "join attic\n")
+    wait_until(9m, start)
+    _ = send("ann", "look\n")
+    expect_dropped_after(10m, "ann", nobody_joined)
+
+    expect send("bob", "join attic\n").ends_with("Waiting for someone to join you.\n")
+    _ = send("cat", each("", "join cellar\n"))
+    wait(9m)
+    expect send("cat", "join attic\n").contains("You are the electrician.")
+    wait(30m)
+    expect send("bob", "pass\n").contains("You passed.")
+    expect receive("cat").contains("The plumber passed.")
+  })
+}
+
+test "only a whole line restarts a wait" with scenarios {
+  with_server(() => {
+    _ = send("ann", "join\n")
+    wait(4m)
+    _ = send("ann", "lo")
+    expect_dropped_after(6m, "ann", nobody_joined)
+  })
+}
+
+test "a wait that ends just as someone joins or types has one outcome" with scenarios {
+  set_time_limit(120s)
+  with_server(() => {
+    line = each("", "join\n")
+    _ = receive("ann")
+    start = checkpoint()
+    _ = send("ann", "join\n")
+    wait(9m)
+    _ = receive("bob")
+    wait_until(10m + each(-2..=2) * 1ms, start)
+    (ann, bob) =
+      tasks.all(() => send_and_listen("ann", line), () => send_and_listen("bob", "join\n"))
+    if ann == nobody_joined {
+      expect bob == "Waiting for someone to join you.\n"
+    } else {
+      expect ann.contains("You are the plumber.") and not ann.contains("Goodbye")
+      expect bob.ends_with("Waiting for the plumber.\n")
+    }
   })
 }

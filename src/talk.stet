@@ -21,7 +21,6 @@ const greeting = """
 
 pub const options: listener.Options = listener.Options {
   idle_timeout: patience,
-  read_timeout: patience,
   shutdown_timeout: 4s,
   files_per_connection: 0,
   memory_per_connection: 256 << 10,  // A player takes 35 KB, and a flood of lines up to 160 KB.
@@ -69,12 +68,12 @@ fn converse(edit connection: listener.Connection, id: PlayerId) {
 
   var is_staying = true
   while is_staying {
-    if next_line(edit connection, id) is some(line) {
-      is_staying = shared_state.change(
-        Shared,
-        (state, tx) => obey(edit state, edit tx, id, line, Clock.monotonic()),
-      )
-    }
+    typed = next_line(edit connection, id)
+    is_staying = shared_state.change(Shared, (state, tx) => {
+      if state.is_dismissed(id) { return false }
+      line = typed else return true
+      obey(edit state, edit tx, id, line, Clock.monotonic())
+    })
 
     connection.send(shared_state.change(Shared, (state, _) => state.take_output(id)))
   }
@@ -91,7 +90,8 @@ fn next_line(edit connection: listener.Connection, id: PlayerId) -> List<u8>? {
     return connection.read_line(max_line_size)
   }
 
-  // Turns have their own timers, and a wait for a rival has no limit. TCP keepalive drops the dead.
+  // Only the lobby's timers limit a turn or a wait, even in the middle of a line. A read_timeout
+  // would drop a player who had begun to type while their rival was thinking.
   connection.idle_timeout = forever
   connection.read_line_or(
     max_line_size,
@@ -103,6 +103,7 @@ fn next_line(edit connection: listener.Connection, id: PlayerId) -> List<u8>? {
 // Returns false if the player has quit. A line that isn't a command doesn't end the connection,
 // since a typo would then lose the game. The listener turns away browsers by itself.
 fn obey(edit state: Lobby, edit tx: Tx, id: PlayerId, line: [u8], now: MonotonicTime) -> Bool {
+  state.restart_wait(edit tx, id, now)
   request = command.parse(line) catch mistake {
     state.refuse(edit tx, id, mistake.message)
     return true
