@@ -7,7 +7,7 @@ import ./game { Game, Move, Refusal }
 import ./report
 import ./work { Trade }
 
-part proofs/outbox, proofs/lobby
+part proofs/outbox, proofs/lobby, proofs/timers
 
 const max_wait = 10m
 const already_playing = "you're already in a game"
@@ -131,6 +131,8 @@ pub fn Lobby.join(edit self, edit tx: Tx, id: PlayerId, room: Str, now: Monotoni
 
 // Does nothing unless the player is waiting to be joined.
 pub fn Lobby.restart_wait(edit self, edit tx: Tx, id: PlayerId, now: MonotonicTime) {
+  claim if (old self).seat_of(id) is not none { identical(self, old self) }
+
   if @players.at(id).place is :waiting(_) {
     @set_timer(edit tx, id, Timer { deadline: now + max_wait })
   }
@@ -148,6 +150,11 @@ fn Lobby.start_game(
     @are_rivals(plumber, electrician)
       and @has_welcomed(old self, plumber, :plumber)
       and @has_welcomed(old self, electrician, :electrician)
+  }
+
+  // The plumber's turn starts now, and neither player's wait is timed any longer.
+  claim if plumber != electrician {
+    @has_whole_turn(plumber, now) and @timers.get(electrician) is none
   }
 
   duel = match @fixed_deal {
@@ -170,6 +177,12 @@ fn Lobby.start_game(
 }
 
 fn Lobby.start_turn(edit self, edit tx: Tx, id: PlayerId, now: MonotonicTime) {
+  claim @has_whole_turn(id, now)
+  claim identical(self, Lobby { ..old self, timers: @timers })
+  claim every other: PlayerId {
+    other == id or @timers.get(other) == (old @timers).get(other)
+  }
+
   deadline = now + @turn_seconds * 1s
   warning = if @turn_seconds > 60 { some(deadline - 1m) } else { none }
   @set_timer(edit tx, id, Timer { deadline, warning })
@@ -219,6 +232,19 @@ pub fn Lobby.play(edit self, edit tx: Tx, mover: PlayerId, move: Move, now: Mono
       or identical(@players.get(other), (old @players).get(other))
   }
 
+  // Only a move that's accepted stops the mover's clock. If the game goes on, the rival's starts.
+  claim if (old self).seat_of(mover) is some(seat)
+      and (old self).game_after(mover, move) is some(duel) {
+    (mover == seat.rival or @timers.get(mover) is none)
+      and if duel.ending() is none {
+        @has_whole_turn(seat.rival, now)
+      } else {
+        @timers.get(seat.rival) is none
+      }
+  } else {
+    @has_timers_of(old self)
+  }
+
   :playing(own) =
     @players.at(mover).place else return @refuse(edit tx, mover, "you aren't in a game")
   before = copy @games.at(own.game)
@@ -228,6 +254,9 @@ pub fn Lobby.play(edit self, edit tx: Tx, mover: PlayerId, move: Move, now: Mono
   }
 
   is_over = after.ending() is not none
+  @timers.remove(mover)
+  if is_over { @timers.remove(own.rival) } else { @start_turn(edit tx, own.rival, now) }
+
   for at, (id, seat) in both_seats(mover, own) {
     invariant if is_over {
       (at < 1 or @seat_of(mover) is none) and (at < 2 or @seat_of(own.rival) is none)
@@ -240,14 +269,7 @@ pub fn Lobby.play(edit self, edit tx: Tx, mover: PlayerId, move: Move, now: Mono
     }
   }
 
-  @timers.remove(mover)
-  if is_over {
-    @games.remove(own.game)
-    @timers.remove(own.rival)
-  } else {
-    @games.put(own.game, after)
-    @start_turn(edit tx, own.rival, now)
-  }
+  if is_over { @games.remove(own.game) } else { @games.put(own.game, after) }
 }
 
 fn news_for(viewer: Trade, mover: Trade, move: Move, before: Game, after: Game) -> Text {
@@ -262,6 +284,19 @@ pub fn Lobby.next_alarm(self, id: PlayerId) -> MonotonicTime? {
 
 // Only this ends a turn on time, so a move at the last moment counts if it gets in first.
 pub fn Lobby.check_timer(edit self, edit tx: Tx, id: PlayerId, now: MonotonicTime) {
+  spec is_due = (old @timers).get(id) is some(running) and now >= running.deadline
+
+  // Until the deadline, no game or wait ends and no deadline moves, and only this player is warned.
+  claim is_due or identical(@games, old @games)
+  claim is_due or every each: PlayerId {
+    @players.get(each)?.place == (old @players).get(each)?.place
+      and @timers.get(each)?.deadline == (old @timers).get(each)?.deadline
+      and (each == id or @outbox_of(each) == (old self).outbox_of(each))
+  }
+
+  // From then on, a player in a game has run out of time.
+  claim if is_due { @has_reported(old self, id, :time_out) }
+
   timer = @timers.get(id) else return
   if now >= timer.deadline {
     match @players.at(id).place {

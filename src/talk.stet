@@ -103,6 +103,11 @@ fn next_line(edit connection: listener.Connection, id: PlayerId) -> List<u8>? {
 // Returns false if the player has quit. A line that isn't a command doesn't end the connection,
 // since a typo would then lose the game. The listener turns away browsers by itself.
 fn obey(edit state: Lobby, edit tx: Tx, id: PlayerId, line: [u8], now: MonotonicTime) -> Bool {
+  // Nothing that's typed in a game touches anyone's clock, but for a move that's accepted.
+  claim if (old state).is_playing(id) and not state.has_timers_of(old state) {
+    command.parse(line) returns :play(move) and (old state).accepts(id, move)
+  }
+
   state.restart_wait(edit tx, id, now)
   request = command.parse(line) catch mistake {
     state.refuse(edit tx, id, mistake.message)

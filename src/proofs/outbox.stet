@@ -16,6 +16,7 @@ spec fn Lobby.has_only_told(self, earlier: Lobby, id: PlayerId, text: [u8]) -> B
   @players.get(id)?.place == earlier.players.get(id)?.place
     and @outbox_of(id) == earlier.outbox_of(id) + text
     and identical(@games, earlier.games)
+    and @has_timers_of(earlier)
     and every other: PlayerId {
       other == id or identical(@players.get(other), earlier.players.get(other))
     }
