@@ -8,6 +8,7 @@ import tasks
 import unix
 
 const game_count = 200
+const stalled_game_count = 10
 const flood_size = 512 << 10
 const scarce_memory = exec.EnvVar { name: "STET_MEMORY", value: "16M" }
 const max_crowd = 800  // more connections than that memory could hold
@@ -30,6 +31,7 @@ type Duel { plumber: net.Conn, electrician: net.Conn }
 
 fn main() {
   with_server([], play_beside_a_flood)
+  with_server([], options: ["--turn-seconds", "2"], stall_every_game)
   with_server([scarce_memory], play_every_game_that_fits)
 
   // These have the costliest reply, the most reply for the time spent, and the most input.
@@ -38,10 +40,14 @@ fn main() {
   }
 }
 
-fn with_server(variables: [exec.EnvVar], scenario: fn(net.Port) fails error.Error) {
+fn with_server(
+  variables: [exec.EnvVar],
+  options: [Text] = [],
+  scenario: fn(net.Port) fails error.Error,
+) {
   program = Env.get("PROGRAM") else panic("PROGRAM isn't set")
   port = settings.port("PORT") else panic("PORT isn't set")
-  command = exec.any_program(program, ["--listen", "127.0.0.1:{port}", "--seed", "1"])
+  command = exec.any_program(program, ["--listen", "127.0.0.1:{port}", "--seed", "1"] + options)
   start = exec.Start { output: :pipe, error: :inherit, settings: variables }
   :started(server) = exec.start(command, start) else panic("the server didn't start")
   if Exec.stream(server, :output)?.next() is none { panic("the server didn't start") }
@@ -61,6 +67,26 @@ fn play_beside_a_flood(port: net.Port) {
   _ = tasks.map_index(game_count, number => {
     duel = start_game(port, number) else panic("the server is full")
     duel.play_to_the_end()
+  })
+}
+
+// Every plumber floods the server with requests for the rules, and never reads.
+fn stall_every_game(port: net.Port) {
+  _ = tasks.map_index(stalled_game_count, number => {
+    before_start = Clock.monotonic()
+    duel = start_game(port, number) else panic("the server is full")
+    _ = read_until(duel.electrician, "Waiting for the plumber.\n")
+    after_start = Clock.monotonic()
+
+    _ = Net.write_some(duel.plumber, "rules\n".repeat(flood_size / 6))
+    screen = read_until(duel.electrician, "to start a game.\n")
+    if not screen.contains("Game over: the plumber ran out of time.\nYou win.\n") {
+      panic("a stalled game had the wrong result")
+    }
+
+    if not (before_start + 2s <= Clock.monotonic() <= after_start + 3s) {
+      panic("a stalled game didn't end on time")
+    }
   })
 }
 
