@@ -35,5 +35,5 @@
 - When time runs out, both players are sent the last screen within a second, and stay connected. A move at the last moment either counts, and that turn doesn't run out, or is too late and changes nothing.
 - Someone who is waiting to be joined is disconnected ten minutes after their last whole line, and their room is then empty.
 - Nobody in a game is disconnected for being quiet. Anyone who is neither playing nor waiting is, ten minutes after their last line or the end of their game, whichever is later, or after stalling for that long in the middle of a line.
-- A newcomer is told that the server is full once it has a connection for every 512 KB of its memory, or is short of file descriptors. They may take the place of a visitor who has typed nothing, or of anyone who has spent over ten minutes on one line.
+- A newcomer is told that the server is full once it has a connection for every 512 KB of its memory, or is short of file descriptors. They may take the place of a visitor who has typed nothing, or of one who has spent over ten minutes on one line.
 - Commands and room names ignore ASCII case. A mistyped line costs nothing, but one over 1,024 bytes ends the connection.

@@ -43,13 +43,17 @@ Each player connects from a UTF-8 terminal with a line-by-line client, such as `
 | `pass`, `resign`, `quit` | Skips a turn, gives up the game, or leaves |
 | `look`, `help`, `rules` | Shows the wall, the commands, or [the full rules](src/rules.txt) |
 
+A turn lasts 300 seconds, and `--turn-seconds N` sets another length, from 2 to 3600. A player whose time runs out loses, whatever the score. If turns are longer than a minute, they're warned when one is left.
+
+Someone who is waiting to be joined is disconnected ten minutes after their last line. A client that keeps typing can still hold a place for as long as it likes.
+
 For practice, `--seed NUMBER` deals every game the same wall and jobs. The screen above is the electrician's with `--seed 1`, after `J1 J4`, `J7 M7`, `J4 M4`, `M7 P7`, `M4 P4`, `J7 G7` and `M4 M5`.
 
 ## What's proved
 The wall:
 - No stud ever has more holes than its allowance, which is two for an outer stud, and two or three for an inner one.
 - No wire is ever at or beneath a spot where a pipe turns or branches. Nobody's work touches their rival's fixtures, runs up a stud or shares a hole.
-- A piece is accepted exactly when it starts from its player's own work, nothing lies along it, and the wall would still keep those rules. It's laid just where it was asked for, as that player's work. A pass or a resignation lays nothing.
+- A piece is accepted exactly when it starts from its player's own work, nothing lies along it, and the wall would still keep those rules. It's laid just where it was asked for, as that player's work. No other move lays anything.
 
 Jobs:
 - Every job is open at the start, and any other fixture can be reached too. That's checked on every deal, and a wall that fails is dealt again.
@@ -58,8 +62,13 @@ Jobs:
 
 The game:
 - The plumber starts, and the players alternate. A move is refused exactly when the game is over, it's a piece or a pass out of turn, or the wall doesn't accept it. A refused move changes nothing.
-- The game ends exactly when someone resigns, no job is open, or two passes come in a row.
-- Whoever resigns loses. Otherwise the higher score wins, and drawing level doesn't take the lead, so a tie goes to whoever got there first.
+- The game ends exactly when someone resigns or runs out of time, no job is open, or two passes come in a row.
+- Whoever resigns or runs out of time loses. Otherwise the higher score wins, and drawing level doesn't take the lead, so a tie goes to whoever got there first.
+
+The clock:
+- The plumber is given a whole turn when a game starts, and so is the next player when a move is accepted and the game goes on. The other player's clock is stopped then, and both are when the game ends.
+- Nothing that a player types in a game changes anyone's clock, apart from a move that's accepted.
+- Only the player to move can run out of time, and no line is read as doing so. Checking a clock before its deadline ends no game or wait, and tells nobody else anything.
 
 Secrets:
 - Until the game ends, a player's view of it has none of the rival's unfinished jobs.
@@ -68,15 +77,16 @@ Secrets:
 ## Where the proofs stop
 - They cover calls that return, and don't rule out a panic or a search that never ends.
 - The rules of play are proved of the game. That a typed line reaches it as the right move, that a screen says what the game holds, and that a blocked piece is given the true reason, are only tested.
-- Secrecy is proved a line at a time, for two players who are seated as rivals, as they're proved to be when their game starts. That other people's commands leave that game alone, and that what's queued goes out on the right connection, are only tested. So is the deal's even choice of jobs. The time that a move takes does depend on the rival's jobs, as NOTES.md says.
+- The clock is proved a step at a time, for whatever time each step is given. That this is the real time, that clocks are checked promptly and not during a shutdown, that people outside a game leave its clock alone, and when the warning comes, are only tested.
+ at a time, for two players who are seated as rivals, as they're proved to be when their game starts. That other people's commands leave that game alone, and that what's queued goes out on the right connection, are only tested. So is the deal's even choice of jobs. The time that a move takes does depend on the rival's jobs, as NOTES.md says.
 
 ## What's only tested
 - Whole games are compared with a plain model, which has its own idea of legal pieces, lost jobs, scores, endings and winners.
 - Whole games are played twice over simulated connections, with other secret jobs, and a player has to be sent the same bytes until one ends.
 - Where the fixtures are, and which are jobs.
 - Reading commands, a piece's shape, and drawing and wording a view, including the last screen.
-- Pairing, leaving, players who act at once, the time limits, the longest line, and shutting down.
-- On real sockets, 200 games at a time, and a server that's full of players or of floods.
+- Pairing, leaving, players who act at once or at the last moment, the limits on waiting and on silence, the longest line, and shutting down.
+- On real sockets, 200 games at a time, turns that run out during a flood, and a server that's full of players or of floods.
 
 Indexes, ranges and the lobby's lookups are checked at run time. If one fails, that command is undone and its connection ends.
 
@@ -85,5 +95,5 @@ In src/, from the bottom up:
 - `grid`, `work` and `wall` have the geometry, what has been laid, and what may be laid.
 - `path`, `route` and `job` decide whether a job is done or lost.
 - `deal` and `game` run one duel, and `drawing` and `report` show it to a player.
-- `command`, `lobby`, `talk` and `main` are the server.
+- `command`, `lobby`, `talk` and `main` are the server. The lobby holds the timers, and each connection has a second task in `talk` that checks its player's.
 - proofs/ has their lemmas. The proof of secrecy runs through its `secrecy`, `outbox`, `lobby` and `talk`, in that order.

@@ -24,7 +24,7 @@ type Place = idle | waiting(room: Text) | playing(Seat)
 data Seat { trade: Trade, game: PlayerId, rival: PlayerId }
 
 // The outbox stays small without a limit: it's emptied before each of the player's own commands is
-// read, and a rival can only move once between two of those.
+// read, and between two of those a rival can only move once, and a timer only run out once.
 data Player { place: Place = :idle, outbox: Text = "", is_dismissed: Bool = false }
 
 // `warning` is when to tell the player that a minute is left, if that has yet to be done.
