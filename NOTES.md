@@ -1,8 +1,7 @@
 # Notes
 
 ## Open questions
-- Should a player in a game still be disconnected for stalling ten minutes in the middle of a line? Here they no longer are. With long turns, that would drop them while their rival thinks, or lose them the game before their own turn is up.
-- Should a player who stops reading keep their connection for the whole turn? Here they don't: as before, it ends once the server has been unable to send them anything for a minute, and that loses the game. It takes a flood of their own commands to get there, so a rival can't cause it.
+- What should the master do when I've just passed, passing wouldn't win, and it has no open job? Here it passes, and takes the draw or the loss, since it can no longer score.
 
 ## Rules that must always hold
 1. No stud ever has more holes than its allowance.
@@ -15,6 +14,9 @@
 8. Nothing that my rival sends, or fails to send or read, keeps me waiting for longer than one turn.
 9. I lose on time only when it's my turn, and I've had the whole of that turn.
 10. A game ends once, and we're both told the same result.
+11. The computer never peeks: none of its moves depends on which of my unfinished fixtures are jobs.
+12. On each of its turns the computer makes just one move, and it's one that would be accepted from a person. It makes none at any other time, or in any other game.
+13. Every rule that holds against a person holds against the computer.
 
 ## Other rules that a player would notice
 - The outer studs bear two holes each, and the inner ones two or three.
@@ -34,6 +36,16 @@
 - If turns are longer than 60 seconds, the player to move, and nobody else, is warned once when 60 remain.
 - When time runs out, both players are sent the last screen within a second, and stay connected. A move at the last moment either counts, and that turn doesn't run out, or is too late and changes nothing.
 - Someone who is waiting to be joined is disconnected ten minutes after their last whole line, and their room is then empty.
-- Nobody in a game is disconnected for being quiet. Anyone who is neither playing nor waiting is, ten minutes after their last line or the end of their game, whichever is later, or after stalling for that long in the middle of a line.
+- Nobody in a game is disconnected for being quiet, or for stalling in the middle of a line. Anyone who is neither playing nor waiting is, ten minutes after their last line or the end of their game, whichever is later, or after stalling for that long in the middle of a line.
+- A connection ends once the server has been unable to send it anything for a minute. That loses the game, even with time left in the turn. It takes a flood of the player's own commands to get there, so a rival can't cause it.
 - A newcomer is told that the server is full once it has a connection for every 512 KB of its memory, or is short of file descriptors. They may take the place of a visitor who has typed nothing, or of one who has spent over ten minutes on one line.
 - Commands and room names ignore ASCII case. A mistyped line costs nothing, but one over 1,024 bytes ends the connection.
+- `solo` is refused in a game, as `join` is. Someone who was waiting leaves their room, and their wait is no longer timed. A mistyped `solo` starts a waiter's ten minutes again, as any line does.
+- The computer moves within a second, even with twenty games against the master going at once. Beside those, two people's moves are answered within a quarter of a second.
+- The computer has the same clock as a person. A move that it hasn't made by its deadline doesn't count.
+- A move that I type before the computer has made its own is out of turn, as it would be against a person.
+- Once a game is over, nothing of its computer is left, and `join` never pairs anyone with it.
+- The computer knows only what a person in its seat would have been shown. The same level, wall, jobs of its own and news give the same move, however busy the server is. Like a person's, its pieces may hint at its jobs. It never resigns.
+- The apprentice takes the open job that needs the fewest pieces, and lays a piece that leaves it needing one fewer. It passes exactly when it has no open job.
+- The master also blocks, and guards its own routes. On seeds 1 to 100, playing each trade once, it has to win at least 140 of the 200 games against the apprentice.
+- When I've just passed, the master passes if that wins it the game, even on a tie. At any other time, it lays a piece if it has an open job. With none, it may block until I pass.
