@@ -213,6 +213,10 @@ pub data View {
 
 pub fn View.score(self, trade: Trade) -> Int { score(@jobs, trade) }
 
+pub fn View.open_jobs(self) -> List<Job> {
+  @jobs.filter(each => each.job.trade == @viewer and each.status is :open).map(each => each.job)
+}
+
 pub fn Game.view(self, viewer: Trade) -> View {
   // Until the game ends, the only jobs of the rival's that show are finished ones.
   claim @ending() is not none

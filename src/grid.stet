@@ -17,6 +17,13 @@ pub table Axis.across(self) -> Axis {
   :upright => :level
 }
 
+pub table Direction | axis: Axis | columns: Int | rows: Int {
+  left              | :level     | -1           | 0
+  right             | :level     | 1            | 0
+  down              | :upright   | 0            | -1
+  up                | :upright   | 0            | 1
+}
+
 pub data Spot { column: Column, row: Row }
 
 pub Spot is Shown {
@@ -78,6 +85,11 @@ pub fn Spot.neighbors(self) -> List<Spot> {
   if @row > 0 { found.push(Spot { ..self, row: @row - 1 }) }
   if @row < row_count - 1 { found.push(Spot { ..self, row: @row + 1 }) }
   found
+}
+
+// Returns none at the edge of the wall.
+pub fn Spot.step(self, direction: Direction) -> Spot? {
+  spot_at(@column + direction.columns, @row + direction.rows)
 }
 
 // The next spot on the way to another.

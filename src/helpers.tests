@@ -1,7 +1,9 @@
 // Shorthand that the other tests share.
 import random
-import ./game { View }
+import ./deal { Deal }
+import ./game { Game, View }
 import ./grid { Piece, Spot }
+import ./job { Job }
 import ./route
 import ./wall { Wall }
 import ./work { Trade }
@@ -42,4 +44,43 @@ pub fn useful_piece(view: View) -> Piece? {
   }
 
   panic("an open job has something left to lay")
+}
+
+// Every piece that the wall accepts from the trade, each way round.
+pub fn accepted_pieces(built: Wall, trade: Trade) -> List<Piece> {
+  var found = List<Piece>()
+  spots = all_spots()
+  for from in spots {
+    for to in spots {
+      candidate = grid.piece_between(from, to) else continue
+      _ = built.with_piece(trade, candidate) catch _ { continue }
+      found.push(candidate)
+    }
+  }
+
+  found
+}
+
+pub fn all_spots() -> List<Spot> {
+  List.filled_by(grid.column_count * grid.row_count, i => Spot {
+    column: i / grid.row_count,
+    row: i % grid.row_count,
+  })
+}
+
+// The wall after each trade has tried that many random pieces.
+pub fn cluttered(bare: Wall, seed: Int, tries: Int) -> Wall {
+  var rng = random.new(seed), built = bare
+  for _ in 0..tries {
+    for trade in Trade.all {
+      built = built.with_piece(trade, random_piece(edit rng)) catch _ { continue }
+    }
+  }
+
+  built
+}
+
+// The view of a player whose jobs are these fixtures.
+pub fn view_of(built: Wall, trade: Trade, fixtures: [Spot]) -> View {
+  Game(Deal { wall: built, jobs: fixtures.map(fixture => Job { trade, fixture }) }).view(trade)
 }

@@ -36,9 +36,9 @@ pub spec fn new_holes(wall: Wall, spots: [Spot], stud: Stud) -> Int {
 
 // All that matters about a partial route for how it can go on. Holes are counted, since a wire
 // that doubles back may need several in one stud.
-data Tip { spot: Spot, heading: Axis?, holes_left: [Int; stud_count] }
+pub data Tip { spot: Spot, heading: Axis?, holes_left: [Int; stud_count] }
 
-fn Tip.start(wall: Wall, spot: Spot) -> Tip {
+pub fn Tip.start(wall: Wall, spot: Spot) -> Tip {
   claim result.describes(wall, [spot])
 
   var holes_left = [0; stud_count]
@@ -50,7 +50,7 @@ fn Tip.start(wall: Wall, spot: Spot) -> Tip {
 }
 
 // Returns none if the route can't go on to that neighbor.
-fn Tip.step(self, wall: Wall, trade: Trade, next: Spot) -> Tip? {
+pub fn Tip.step(self, wall: Wall, trade: Trade, next: Spot) -> Tip? {
   if not path.can_flow(trade, @spot, next) { return none }
   if wall.obstacle_between(trade, @spot, next) is not none { return none }
 
@@ -68,7 +68,7 @@ fn Tip.step(self, wall: Wall, trade: Trade, next: Spot) -> Tip? {
 }
 
 // Whether this tip can go on in every way that the other can.
-fn Tip.covers(self, other: Tip) -> Bool {
+pub fn Tip.covers(self, other: Tip) -> Bool {
   claim result
     == (@spot == other.spot
       and @heading == other.heading
