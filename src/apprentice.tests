@@ -1,19 +1,6 @@
 import ./deal
-import ./helpers { accepted_pieces, cluttered, piece, spot, view_of, wall_with }
+import ./helpers { accepted_pieces, cluttered, piece, pieces_taken, spot, view_of, wall_with }
 import ./path
-
-// How many pieces the apprentice lays to finish one of these jobs, or none if it gives up at once.
-fn pieces_taken(start: Wall, trade: Trade, fixtures: [Spot]) -> Int? {
-  var built = copy start, count = 0
-  while fixtures.all(fixture => path.find_laid(built.work, trade, fixture) is none) {
-    chosen = choose_piece(view_of(built, trade, fixtures))
-    expect chosen is not none or count == 0
-    built = built.with_piece(trade, try chosen)
-    count += 1
-  }
-
-  count
-}
 
 // Tries every series of that many pieces, and knows nothing of routes.
 fn can_finish_in(count: Int, built: Wall, trade: Trade, fixture: Spot) -> Bool {

@@ -24,6 +24,13 @@ pub table Direction | axis: Axis | columns: Int | rows: Int {
   up                | :upright   | 0            | 1
 }
 
+pub table Direction.opposite(self) -> Direction {
+  :left  => :right
+  :right => :left
+  :down  => :up
+  :up    => :down
+}
+
 pub data Spot { column: Column, row: Row }
 
 pub Spot is Shown {
@@ -112,4 +119,11 @@ fn is_short_and_straight(from: Spot, to: Spot) -> Bool {
 
 pub fn piece_between(from: Spot, to: Spot) -> Piece? {
   if is_short_and_straight(from, to) { Piece { from, to } } else { none }
+}
+
+pub fn Piece.direction(self) -> Direction {
+  match @from.axis_to(@to) {
+    :level => if @to.column < @from.column { :left } else { :right }
+    :upright => if @to.row < @from.row { :down } else { :up }
+  }
 }

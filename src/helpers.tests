@@ -1,9 +1,11 @@
 // Shorthand that the other tests share.
 import random
+import ./apprentice
 import ./deal { Deal }
 import ./game { Game, View }
 import ./grid { Piece, Spot }
 import ./job { Job }
+import ./path
 import ./route
 import ./wall { Wall }
 import ./work { Trade }
@@ -83,4 +85,17 @@ pub fn cluttered(bare: Wall, seed: Int, tries: Int) -> Wall {
 // The view of a player whose jobs are these fixtures.
 pub fn view_of(built: Wall, trade: Trade, fixtures: [Spot]) -> View {
   Game(Deal { wall: built, jobs: fixtures.map(fixture => Job { trade, fixture }) }).view(trade)
+}
+
+// How many pieces the apprentice lays to finish one of these jobs, or none if it gives up at once.
+pub fn pieces_taken(start: Wall, trade: Trade, fixtures: [Spot]) -> Int? {
+  var built = copy start, count = 0
+  while fixtures.all(fixture => path.find_laid(built.work, trade, fixture) is none) {
+    chosen = apprentice.choose_piece(view_of(built, trade, fixtures))
+    expect chosen is not none or count == 0
+    built = built.with_piece(trade, try chosen)
+    count += 1
+  }
+
+  count
 }
