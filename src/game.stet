@@ -207,6 +207,7 @@ pub data View {
   wall: Wall,
   jobs: List<TrackedJob>,
   turn: Trade,
+  is_after_pass: Bool,
   ending: Ending?,
   leader: Trade?,
 }
@@ -233,10 +234,19 @@ pub fn Game.view(self, viewer: Trade) -> View {
   // Both players see the real scores, and how the game really stands.
   claim every trade: Trade { result.score(trade) == @earned(trade) }
   claim result.viewer == viewer and result.turn == @turn
+  claim result.is_after_pass == (@passes_in_a_row > 0)
   claim result.ending == @ending() and result.leader == @leader()
 
   ending = @ending()
   jobs =
     @jobs.filter(each => each.job.trade == viewer or each.status is :done or ending is not none)
-  View { viewer, wall: @wall, jobs, turn: @turn, ending, leader: @leader() }
+  View {
+    viewer,
+    wall: @wall,
+    jobs,
+    turn: @turn,
+    is_after_pass: @passes_in_a_row > 0,
+    ending,
+    leader: @leader(),
+  }
 }
