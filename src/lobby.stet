@@ -2,8 +2,9 @@
 // told. A change runs on a draft, so a panic in one leaves the other games as they were.
 import shared_state { SharedState, Table, Tx, Visitor }
 import tasks
+import ./computer { Level }
 import ./deal { Deal }
-import ./game { Game, Move, Refusal }
+import ./game { Game, Move, Refusal, View }
 import ./report
 import ./work { Trade }
 
@@ -14,6 +15,7 @@ const already_playing = "you're already in a game"
 const one_minute_left = "One minute left.\n"
 const output_added = tasks.Notify.new()
 const timer_set = tasks.Notify.new()
+const solo_started = tasks.Notify.new()
 
 pub shared port Shared = SharedState<Lobby>
 
@@ -30,14 +32,18 @@ data Player { place: Place = :idle, outbox: Text = "", is_dismissed: Bool = fals
 // `warning` is when to tell the player that a minute is left, if that has yet to be done.
 data Timer { deadline: MonotonicTime, warning: MonotonicTime? = none }
 
+// All that a computer is given to choose a move by.
+pub data Prompt { level: Level, view: View }
+
 pub type Lobby {
   fixed_deal: Frozen<Deal>?,  // It's frozen so that a change doesn't copy it.
   turn_seconds: TurnSeconds,
   arrivals: Int = 0,
   players: Table<PlayerId, Player> = Table(),
-  waiting: Table<Text, PlayerId> = Table(),  // by room, where "" is the room for strangers
-  games: Table<PlayerId, Game> = Table(),    // by plumber
-  timers: Table<PlayerId, Timer> = Table(),  // for each player who is waiting, or is to move
+  waiting: Table<Text, PlayerId> = Table(),     // by room, where "" is the room for strangers
+  games: Table<PlayerId, Game> = Table(),       // by plumber
+  timers: Table<PlayerId, Timer> = Table(),     // for each player who is waiting, or is to move
+  computers: Table<PlayerId, Level> = Table(),  // the players that aren't people
 }
 
 fn Lobby.visit_tables(edit self, edit visitor: Visitor) {
@@ -45,6 +51,7 @@ fn Lobby.visit_tables(edit self, edit visitor: Visitor) {
   @waiting.visit(edit visitor)
   @games.visit(edit visitor)
   @timers.visit(edit visitor)
+  @computers.visit(edit visitor)
 }
 
 pub fn new(fixed_deal: Deal?, turn_seconds: TurnSeconds) -> SharedState<Lobby> {
@@ -59,6 +66,9 @@ pub fn output_signal(id: PlayerId) -> tasks.Notify { output_added.derive(id.numb
 
 // Wakes the task that keeps a player's time when they get a new timer.
 pub fn timer_signal(id: PlayerId) -> tasks.Notify { timer_set.derive(id.number) }
+
+// Wakes the task that runs a player's computer rivals when they start a game against one.
+pub fn solo_signal(id: PlayerId) -> tasks.Notify { solo_started.derive(id.number) }
 
 pub fn Lobby.tell(edit self, edit tx: Tx, id: PlayerId, text: Str) {
   claim @has_only_told(old self, id, text)
@@ -129,6 +139,62 @@ pub fn Lobby.join(edit self, edit tx: Tx, id: PlayerId, room: Str, now: Monotoni
   }
 }
 
+// The computer is a player like any other, but lasts for just one game. Its id is never used again,
+// so a move that it was still thinking of can't land in the next game.
+pub fn Lobby.solo(
+  edit self,
+  edit tx: Tx,
+  id: PlayerId,
+  trade: Trade,
+  level: Level,
+  now: MonotonicTime,
+) {
+  claim if (old self).seat_of(id) is not none {
+    @has_only_told(old self, id, apology(already_playing))
+  }
+
+  match @players.at(id).place {
+    :idle => {}
+    :waiting(room) => @waiting.remove(room)
+    :playing(_) => return @refuse(edit tx, id, already_playing)
+  }
+
+  rival = @arrive()
+  @computers.put(rival, level)
+  match trade {
+    :plumber => @start_game(edit tx, id, rival, now)
+    :electrician => @start_game(edit tx, rival, id, now)
+  }
+
+  tx.wake_all(solo_signal(id))
+}
+
+pub fn Lobby.computer_against(self, id: PlayerId) -> PlayerId? {
+  :playing(seat) = @players.at(id).place else return none
+  if @computers.has(seat.rival) { seat.rival } else { none }
+}
+
+// Returns none unless this is a computer that's to move, and has time left.
+pub fn Lobby.prompt_for(self, id: PlayerId, now: MonotonicTime) -> Prompt? {
+  level = try @computers.get(id)
+  if now >= (try @timers.get(id)).deadline { return none }
+  :playing(seat) = @players.at(id).place else panic("a computer is always in a game")
+  Prompt { level, view: @games.at(seat.game).view(seat.trade) }
+}
+
+// Does nothing if the computer's game or its time ran out while it was thinking.
+pub fn Lobby.play_for_computer(
+  edit self,
+  edit tx: Tx,
+  id: PlayerId,
+  move: Move,
+  now: MonotonicTime,
+) {
+  if @prompt_for(id, now) is none { return }
+  _ = @take_output(id)  // Nobody reads its screens, which would pile up.
+  @play(edit tx, id, move, now)
+}
+
 // Does nothing unless the player is waiting to be joined.
 pub fn Lobby.restart_wait(edit self, edit tx: Tx, id: PlayerId, now: MonotonicTime) {
   claim if (old self).seat_of(id) is not none { identical(self, old self) }
@@ -148,8 +214,8 @@ fn Lobby.start_game(
   // Each gets a trade of their own, and is shown only that trade's view.
   claim if plumber != electrician {
     @are_rivals(plumber, electrician)
-      and @has_welcomed(old self, plumber, :plumber)
-      and @has_welcomed(old self, electrician, :electrician)
+      and @has_welcomed(old self, plumber, :plumber, (old @computers).get(electrician))
+      and @has_welcomed(old self, electrician, :electrician, (old @computers).get(plumber))
   }
 
   // The plumber's turn starts now, and neither player's wait is timed any longer.
@@ -168,7 +234,11 @@ fn Lobby.start_game(
     rival: electrician,
   }) {
     @players.at_to_edit(id).place = :playing(seat)
-    @tell(edit tx, id, report.opening(duel.view(seat.trade), @turn_seconds))
+    @tell(
+      edit tx,
+      id,
+      report.opening(duel.view(seat.trade), @turn_seconds, @computers.get(seat.rival)),
+    )
   }
 
   @games.put(plumber, duel)
@@ -265,11 +335,16 @@ pub fn Lobby.play(edit self, edit tx: Tx, mover: PlayerId, move: Move, now: Mono
     @tell(edit tx, id, news_for(seat.trade, own.trade, move, before, after))
     if is_over {
       @players.at_to_edit(id).place = :idle
-      @look(edit tx, id)
+      if @computers.has(id) { @forget_computer(id) } else { @look(edit tx, id) }
     }
   }
 
   if is_over { @games.remove(own.game) } else { @games.put(own.game, after) }
+}
+
+fn Lobby.forget_computer(edit self, id: PlayerId) {
+  @computers.remove(id)
+  @players.remove(id)
 }
 
 fn news_for(viewer: Trade, mover: Trade, move: Move, before: Game, after: Game) -> Text {

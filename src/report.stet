@@ -1,4 +1,5 @@
 // Puts a game into words. It only gets a player's View, so it can't give away a rival's job.
+import ./computer { Level }
 import ./drawing
 import ./game { Ending, Move, Refusal, TrackedJob, View }
 import ./grid
@@ -7,12 +8,15 @@ import ./work { Trade }
 
 const legend = "S sink  D drain  ══ pipe   O outlet  P panel  ── wire   : under a joint"
 
-pub fn opening(view: View, turn_seconds: Int) -> Text {
+// `rivals_level` is none if the rival is a person.
+pub fn opening(view: View, turn_seconds: Int, rivals_level: Level? = none) -> Text {
   trade = view.viewer
+  introduction =
+    rivals_level.map(level => "Your rival is the computer, playing as {level.title}.\n") else ""
   screen(view, """
     You are the {trade}. Join the {trade.fixture_name}s in [brackets] to the {trade.hub_name} at {trade.hub}.
     To lay a piece, name its ends, as in "lay {trade.hub} G{trade.hub.row + 1}".
-    You have {turn_seconds} seconds for each turn.
+    {introduction}You have {turn_seconds} seconds for each turn.
 
     """)
 }

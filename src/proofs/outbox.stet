@@ -57,11 +57,18 @@ spec fn Lobby.are_rivals(self, one: PlayerId, other: PlayerId) -> Bool {
     and second.rival == one
 }
 
-spec fn Lobby.has_welcomed(self, earlier: Lobby, id: PlayerId, trade: Trade) -> Bool {
+spec fn Lobby.has_welcomed(
+  self,
+  earlier: Lobby,
+  id: PlayerId,
+  trade: Trade,
+  rivals_level: Level?,
+) -> Bool {
   @seat_of(id)?.trade == trade
     and @game_of(id) is some(duel)
     and @outbox_of(id)
-      == earlier.outbox_of(id) + report.opening(duel.view(trade), earlier.turn_seconds).bytes
+      == earlier.outbox_of(id)
+        + report.opening(duel.view(trade), earlier.turn_seconds, rivals_level).bytes
 }
 
 // Whether the mover and their rival have each been told of the move, and either keep their seats or
