@@ -1,8 +1,10 @@
 // Reads the lines that players type.
+import ./computer { Level }
 import ./game { Move }
 import ./grid { Spot }
+import ./work { Trade }
 
-pub type Command = join(room: Text) | play(Move) | look | help | rules | quit
+pub type Command = join(room: Text) | solo(Trade, Level) | play(Move) | look | help | rules | quit
 
 // No message repeats what was typed, so a client can't get control characters onto a screen.
 pub table Mistake | message: Str {
@@ -10,14 +12,18 @@ pub table Mistake | message: Str {
   bad_piece       | `name both ends of the piece, as in "lay J1 G1"`
   off_wall        | "a spot is a letter from A to S and a number from 1 to 7, such as J1"
   bad_shape       | "a piece has to be straight, and one to three steps long"
+  bad_solo        | `name a trade, a level or both, as in "solo electrician master"`
 }
 
 pub fn parse(line: [u8]) -> Command fails Mistake {
   // No line loses a game on time.
   claim if succeeds { result is not :play(:time_out) }
 
-  text = (line.utf8() else fail Mistake.unknown).lower_ascii()
-  match text.words().list() {
+  text = line.utf8_lossy().lower_ascii()
+  words = text.words().list()
+  match words {
+    ["solo", ..] => solo(words[1..])
+    _ if line.utf8() is none => fail Mistake.unknown
     ["join"] => :join("")
     ["join", room] => :join(room)
     ["lay", from, to] => lay(from, to)
@@ -31,6 +37,16 @@ pub fn parse(line: [u8]) -> Command fails Mistake {
     ["quit"] => :quit
     else => fail Mistake.unknown
   }
+}
+
+fn solo(choices: [Str]) -> Command {
+  trades = choices.filter_map(word => Trade.from_name(word))
+  levels = choices.filter_map(word => Level.from_name(word))
+  if trades.size > 1 or levels.size > 1 or trades.size + levels.size < choices.size {
+    fail Mistake.bad_solo
+  }
+
+  :solo(trades.first() else :plumber, levels.first() else :apprentice)
 }
 
 // This includes a name that's off the wall, so that its player is told what's wrong with it.

@@ -9,6 +9,15 @@ expect parse("J8 J7") fails :off_wall
 expect parse("lay J1 K2") fails :bad_shape
 expect parse("pass the salt") fails :unknown
 expect parse([0xff, 0xfb]) fails :unknown
+expect parse(concat(["join ", [0xff]])) fails :unknown
+expect parse("solo") == :solo(:plumber, :apprentice)
+expect parse("solo master") == :solo(:plumber, :master)
+expect parse("solo electrician") == :solo(:electrician, :apprentice)
+expect parse("SOLO Master Electrician") == :solo(:electrician, :master)
+expect parse("solo plumber apprentice") == :solo(:plumber, :apprentice)
+expect parse("solo plumber master now") fails :bad_solo
+expect parse("solo apprentice master") fails :bad_solo
+expect parse(concat(["solo ", [0xff]])) fails :bad_solo
 
 test "a piece can be typed in either case, with or without the verb" {
   expect parse(each("lay J1 G1", "  LAY  j1\tg1 ", "j1 g1")) == :play(:lay(piece("J1-G1")))

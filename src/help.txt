@@ -1,5 +1,7 @@
 join         Play the next person who joins. The first to join is the plumber.
 join ROOM    Play a friend who names the same room, which is any one word.
+solo         Play the computer, as the plumber against an apprentice. For the
+             other trade or a harder game, add "electrician", "master" or both.
 lay J1 G1    Lay a piece between those two spots. You can leave out "lay".
 pass         Skip your turn. Two passes in a row end the game.
 resign       Give up the game.

@@ -6,7 +6,7 @@ import server/scenarios {
   Checkpoint, checkpoint, close, send_sigterm, wait, write_bytes, write_bytes_until,
 }
 import ./game { Game, View }
-import ./helpers { random_piece, useful_piece }
+import ./helpers { random_piece, spot, useful_piece }
 import ./job { Job }
 import ./work { Trade }
 
@@ -15,12 +15,20 @@ const invitation = "Type \"join\" to start a game.\n"
 const too_quiet = "You've been quiet for too long. Goodbye.\n"
 const nobody_joined = "Nobody has joined you. Goodbye.\n"
 const shutting_down = "The server is shutting down. Goodbye.\n"
+const won_by_passing = "Game over: both players passed.\nThe electrician wins.\n{invitation}"
 
 fn with_server(scenario: fn()) { scenarios.run(main, settings: arguments, scenario) }
 
 fn with_turns_of(length: Duration, scenario: fn()) {
   seconds = "{length.seconds()}"
   scenarios.run(main, settings: arguments + ["--seed", "1", "--turn-seconds", seconds], scenario)
+}
+
+fn with_deal(dealt: Deal, scenario: fn()) {
+  scenarios.run(() => {
+    serve(cli.read<Options>("test").listen, dealt, 300)
+    0
+  }, settings: arguments, scenario)
 }
 
 // Sends text on the named connection, which stays open, and returns what arrives within a second.
@@ -147,19 +155,13 @@ fn twin_deal(dealt: Deal, last: View) -> Deal {
 // What one player is sent after each line, on a server that makes this deal.
 fn overhear(viewer: Trade, dealt: Deal, lines: [Typed]) -> List<Text> {
   var heard = List<Text>()
-  scenarios.run(
-    () => {
-      serve(cli.read<Options>("test").listen, dealt, 300)
-      0
-    },
-    settings: arguments,
-    () => {
-      for Typed { trade, line } in lines {
-        replies = Trade.all.map(each => send("{each}", if each == trade { "{line}\n" } else { "" }))
-        heard.push(replies[Int(viewer)] + receive("{viewer}"))
-      }
-    },
-  )
+  with_deal(dealt, () => {
+    for Typed { trade, line } in lines {
+      replies = Trade.all.map(each => send("{each}", if each == trade { "{line}\n" } else { "" }))
+      heard.push(replies[Int(viewer)] + receive("{viewer}"))
+    }
+  })
+
   heard
 }
 
@@ -729,5 +731,166 @@ test "a wait that ends just as someone joins or types has one outcome" with scen
       expect ann.contains("You are the plumber.") and not ann.contains("Goodbye")
       expect bob.ends_with("Waiting for the plumber.\n")
     }
+  })
+}
+
+// Passes until the game is over, and returns what each pass was answered with.
+fn pass_to_the_end(connection: Str) -> List<Text> {
+  var replies = List<Text>()
+  loop {
+    reply = send(connection, "pass\n")
+    replies.push(reply)
+    if reply.ends_with(invitation) { return replies }
+    expect reply.count("Score:") == 2 and reply.ends_with("Your turn.\n")
+  }
+}
+
+fn electricians_moves(heard: Str) -> List<Text> {
+  heard.lines()
+    .filter(line => line.starts_with("The electrician laid") or line == "The electrician passed.")
+    .map(line => "{line}")
+}
+
+test "the greeting and the help tell of solo" with scenarios {
+  with_server(() => {
+    expect receive("ann").contains(`"solo"`) and send("ann", "help\n").contains("\nsolo ")
+  })
+}
+
+test "the apprentice finishes all of its jobs, the quickest first" with scenarios {
+  with_turns_of(300s, () => {
+    expect send("ann", "solo\n").ends_with("""
+
+      Your rival is the computer, playing as an apprentice.
+      You have 300 seconds for each turn.
+      Your jobs: M5 for 2 (open), O4 for 2 (open), S6 for 3 (open).
+      Score: you 0, the electrician 0.
+      Your turn.
+
+      """)
+
+    replies = pass_to_the_end("ann")
+    expect ["J6", "J5", "J4"].any(to => replies[0].contains("laid wire from J7 to {to}."))
+    expect replies[2].contains("The electrician joined the outlet at M3, for 2 points!")
+    finished =
+      replies.find_where(reply => reply.contains("electrician 7.")) else panic("it stopped")
+    expect replies[..finished + 1].all(reply => reply.contains("The electrician laid wire"))
+    expect electricians_moves(replies[finished + 1..].join("")) == ["The electrician passed."]
+    expect replies[finished + 1].ends_with("Score: you 0, the electrician 7.\n{won_by_passing}")
+  })
+}
+
+test "a computer that's the plumber starts by itself, and a game can be replayed" with scenarios {
+  with_turns_of(300s, () => {
+    _ = receive("ann")
+    lines = ["SOLO Apprentice Electrician\n", "pass\n", "pass\n", "resign\n"]
+    heard = lines.map(line => send("ann", line))
+    (first, rest) = heard[0].cut_text("Waiting for the plumber.\n")
+    second = rest else panic("there's no first screen")
+    expect has_empty_wall(first) and not has_empty_wall(second)
+    expect second.count("The plumber laid pipe") == 1 and second.ends_with("Your turn.\n")
+    expect ["M5", "O4"].any(sink => heard[2].contains("joined the sink at {sink}, for 2 points!"))
+    expect lines.map(line => send("ann", line)) == heard
+  })
+}
+
+fn has_empty_wall(screen: Str) -> Bool {
+  (drawing, _) = screen.cut_text("S sink")
+  ["═", "║", "─", "│"].all(stroke => not drawing.contains(stroke))
+}
+
+test "the master passes as soon as that wins" with scenarios {
+  with_turns_of(300s, () => {
+    expect send("ann", "solo master\n").contains("Your rival is the computer, playing as a master.")
+    replies = pass_to_the_end("ann")
+    last = replies.size - 1
+    expect replies[..last].all(reply => reply.contains("The electrician laid wire"))
+    expect replies.find_where(reply => reply.contains("The electrician joined")) == last - 1
+    expect replies[last].ends_with(won_by_passing)
+  })
+}
+
+test "a mistyped solo keeps a wait, and a good one ends it and its limit" with scenarios {
+  with_turns_of(1h, () => {
+    _ = send("ann", "join attic\n")
+    for line in ["solo wizard", "solo plumber electrician", "solo master master"] {
+      expect send("ann", "{line}\n")
+        == "Sorry, name a trade, a level or both, as in \"solo electrician master\".\n"
+    }
+
+    expect send("ann", "look\n") == "Waiting for someone to join you.\n"
+    expect send("ann", each("solo\n", "solo electrician\n")).ends_with("Your turn.\n")
+    expect send("bob", "join attic\n").ends_with("Waiting for someone to join you.\n")
+    expect send("cat", "join\n").ends_with("Waiting for someone to join you.\n")
+    wait(11m)
+    for line in ["solo\n", "join attic\n"] {
+      expect send("ann", line) == "Sorry, you're already in a game.\n"
+    }
+  })
+}
+
+test "the clock runs against the computer as against a person" with scenarios {
+  with_turns_of(2s, () => {
+    _ = receive("ann")
+    start = checkpoint()
+    expect send("ann", "solo electrician master\n").ends_with("Your turn.\n")
+    expect receive_at(2s, start, "ann").ends_with(out_of_time(:electrician, "The plumber wins."))
+  })
+}
+
+test "a computer's move never lands in the next game" with scenarios {
+  with_turns_of(300s, () => {
+    _ = send("bob", "join\n")
+    (next, prompt) =
+      each(("solo plumber master", "Your turn.\n"), ("join", "Waiting for the plumber.\n"))
+    heard =
+      simulate(only: [], () => send_and_listen("ann", "solo electrician master\nresign\n{next}\n"))
+    expect heard.count("Game over") == 1
+    expect heard.contains("Game over: the electrician walked off the job.")
+    screen = send("ann", "look\n")
+    expect has_empty_wall(screen) and screen.ends_with(prompt)
+  })
+}
+
+test "the computer makes the same moves, whichever of the player's fixtures are jobs"
+    with scenarios {
+  level = each("apprentice", "master")
+  dealt = deal.from_seed(1)
+  decoys = ["F5", "G5", "C6"].map(name => Job { trade: :plumber, fixture: spot(name) })
+  twin = Deal { ..dealt, jobs: decoys + dealt.jobs.filter(each => each.trade is :electrician) }
+  var games = List<List<Text>>()
+  for each in [dealt, twin] {
+    with_deal(each, () => {
+      heard = send("ann", "solo {level}\nJ1 J4\n") + pass_to_the_end("ann").join("")
+      games.push(electricians_moves(heard))
+    })
+  }
+
+  count = min(games[0].size, games[1].size)
+  expect count >= 4 and games[0][..count] == games[1][..count]
+}
+
+test "players who take on the computer at once each get a game of their own" with scenarios {
+  with_turns_of(300s, () => {
+    alone = send_and_listen("ann", "solo electrician\n")
+    heard = simulate(only: [], () => tasks.map(["bob", "cat", "dan"], name => {
+      send_and_listen(
+        name,
+        if name == "dan" { "solo electrician\nquit\n" } else { "solo electrician\n" },
+      )
+    }))
+
+    expect heard[0] == alone and heard[1] == alone and heard[2].ends_with("Goodbye.\n")
+  })
+}
+
+test "a game against the computer doesn't hold up a shutdown, and isn't decided by it"
+    with scenarios {
+  with_server(() => {
+    _ = send("ann", each("solo\n", "solo electrician\n"))
+    since = checkpoint()
+    send_sigterm()
+    expect since.exit_codes() == [0] and time_since(since) < 1s
+    expect receive("ann") == shutting_down
   })
 }

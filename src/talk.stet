@@ -1,11 +1,13 @@
-// Handles one connection: it reads each line, sends what the player has to be told, and keeps their
-// time.
+// Handles one connection: it reads each line, sends what the player has to be told, keeps their
+// time, and runs any computer that they're playing.
+import cores
 import net
 import shared_state { Tx }
 import tasks
 import server/listener
 import ./command
-import ./lobby { Lobby, PlayerId, Shared }
+import ./computer
+import ./lobby { Lobby, PlayerId, Prompt, Shared }
 
 part proofs/talk
 
@@ -15,7 +17,8 @@ const help: Str = embed "help.txt"
 const rules: Str = embed "rules.txt"
 const greeting = """
   Welcome to Pipes and Wires.
-  Type "join" to play, "rules" to learn how, or "help" for the other commands.
+  Type "join" to play, "solo" to play the computer, "rules" to learn how, or
+  "help" for the other commands.
 
   """
 
@@ -38,7 +41,12 @@ fn leave(id: PlayerId) {
 
 pub fn handle_connection(edit connection: listener.Connection) {
   presence = Presence { id: shared_state.change(Shared, (state, _) => state.arrive()) }
-  tasks.cancel_when(() => converse(edit connection, presence.id), () => keep_time(presence.id))
+  tasks.cancel_when(
+    () => converse(edit connection, presence.id),
+    () => {
+      _ = tasks.all(() => keep_time(presence.id), () => run_computers(presence.id))
+    },
+  )
 }
 
 // This has a task of its own, since converse can be stuck sending to a client that doesn't read.
@@ -61,6 +69,36 @@ fn wait_for_alarm(id: PlayerId) {
     if alarm is some(due) { due - Clock.monotonic() } else { forever },
     () => shared_state.read(Shared, state => state.next_alarm(id) != alarm),
   )
+}
+
+// Runs each computer that the player takes on, until its game ends.
+fn run_computers(id: PlayerId) {
+  while lobby.solo_signal(id).wait_for_item(() => computer_against(id)) is :ok(rival) {
+    _ = tasks.race(
+      () => lobby.output_signal(rival).wait_until(() => computer_against(id) != rival),
+      () => keep_time(rival),
+      () => take_turns(rival),
+    )
+  }
+}
+
+fn computer_against(id: PlayerId) -> PlayerId? {
+  shared_state.read(Shared, state => state.computer_against(id))
+}
+
+// The computer thinks on another thread, so that it holds up nobody.
+fn take_turns(id: PlayerId) {
+  while lobby.timer_signal(id).wait_for_item(() => prompt_for(id)) is :ok(prompt) {
+    move = cores.compute(() => computer.choose_move(prompt.level, prompt.view)) else return
+    shared_state.change(
+      Shared,
+      (state, tx) => state.play_for_computer(edit tx, id, move, Clock.monotonic()),
+    )
+  }
+}
+
+fn prompt_for(id: PlayerId) -> Prompt? {
+  shared_state.read(Shared, state => state.prompt_for(id, Clock.monotonic()))
 }
 
 fn converse(edit connection: listener.Connection, id: PlayerId) {
@@ -116,6 +154,7 @@ fn obey(edit state: Lobby, edit tx: Tx, id: PlayerId, line: [u8], now: Monotonic
 
   match request {
     :join(room) => state.join(edit tx, id, room, now)
+    :solo(trade, level) => state.solo(edit tx, id, trade, level, now)
     :play(move) => state.play(edit tx, id, move, now)
     :look => state.look(edit tx, id)
     :help => state.tell(edit tx, id, help)
