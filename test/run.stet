@@ -9,6 +9,7 @@ import unix
 
 const game_count = 200
 const stalled_game_count = 10
+const solo_count = 20
 const flood_size = 512 << 10
 const scarce_memory = exec.EnvVar { name: "STET_MEMORY", value: "16M" }
 const max_crowd = 800  // more connections than that memory could hold
@@ -27,12 +28,17 @@ const rounds: List<(Text, Text)> = [
   ("pass", "E2 F2"),
 ]
 
+const invitation = "to start a game.\n"
+
 type Duel { plumber: net.Conn, electrician: net.Conn }
 
 fn main() {
   with_server([], play_beside_a_flood)
   with_server([], options: ["--turn-seconds", "2"], stall_every_game)
   with_server([scarce_memory], play_every_game_that_fits)
+  with_server([], play_beside_masters)
+  with_server([scarce_memory], play_every_master_that_fits)
+  measure_the_master()
 
   // These have the costliest reply, the most reply for the time spent, and the most input.
   for line in ["\n", "rules\n", "{"look".pad_end(1024)}\n"] {
@@ -43,11 +49,13 @@ fn main() {
 fn with_server(
   variables: [exec.EnvVar],
   options: [Text] = [],
+  seed: Int = 1,
   scenario: fn(net.Port) fails error.Error,
 ) {
   program = Env.get("PROGRAM") else panic("PROGRAM isn't set")
   port = settings.port("PORT") else panic("PORT isn't set")
-  command = exec.any_program(program, ["--listen", "127.0.0.1:{port}", "--seed", "1"] + options)
+  command =
+    exec.any_program(program, ["--listen", "127.0.0.1:{port}", "--seed", "{seed}"] + options)
   start = exec.Start { output: :pipe, error: :inherit, settings: variables }
   :started(server) = exec.start(command, start) else panic("the server didn't start")
   if Exec.stream(server, :output)?.next() is none { panic("the server didn't start") }
@@ -79,7 +87,7 @@ fn stall_every_game(port: net.Port) {
     after_start = Clock.monotonic()
 
     _ = Net.write_some(duel.plumber, "rules\n".repeat(flood_size / 6))
-    screen = read_until(duel.electrician, "to start a game.\n")
+    screen = read_until(duel.electrician, invitation)
     if not screen.contains("Game over: the plumber ran out of time.\nYou win.\n") {
       panic("a stalled game had the wrong result")
     }
@@ -118,6 +126,92 @@ fn play_while_floods_fill_the_server(port: net.Port, line: Str) {
   }
 }
 
+// Twenty players take on the master over and over, until two people have played ten games.
+fn play_beside_masters(port: net.Port) {
+  expected = pass_against_the_master(visit(port) else panic("the server is full"), 1s)
+  tasks.cancel_when(
+    () => for number in 0..10 {
+      _ = tasks.sleep(100ms)
+      duel = start_game(port, number) else panic("the server is full")
+      duel.play_to_the_end(patience: 250ms)
+    },
+    () => tasks.each_index(solo_count, _ => {
+      repeat_against_the_master(port, expected) catch e { panic("a solo game failed: {e}") }
+    }),
+  )
+}
+
+fn repeat_against_the_master(port: net.Port, expected: [u8]) {
+  player = visit(port) else panic("the server is full")
+  while not tasks.is_canceled() {
+    heard = tasks.uncanceled(60s, () => pass_against_the_master(player, 1s))
+    if heard != expected { panic("a busy master played differently") }
+  }
+}
+
+fn play_every_master_that_fits(port: net.Port) {
+  var players = List<net.Conn>()
+  while players.size < max_crowd and visit(port) is some(player) { players.push(player) }
+  games = tasks.map(players, player => pass_against_the_master(player, 60s))
+  if games.any(heard => heard != games[0]) { panic("a busy master played differently") }
+}
+
+// Returns all that the player is sent.
+fn pass_against_the_master(player: net.Conn, patience: Duration) -> List<u8> {
+  player.add("solo master\n")
+  var heard = read_turn(player, patience)
+  while not heard.ends_with(invitation) {
+    player.add("pass\n")
+    heard.extend(read_turn(player, patience))
+  }
+
+  if not heard.contains("Game over: both players passed.\nThe electrician wins.\n") {
+    panic("the master didn't win")
+  }
+
+  heard
+}
+
+fn measure_the_master() {
+  var wins = [0, 0]
+  for seed in 1..=100 {
+    with_server([], seed: seed, port => {
+      wins[0] += Int(is_won_by_master(port, "plumber", "electrician"))
+      wins[1] += Int(is_won_by_master(port, "electrician", "plumber"))
+    })
+  }
+
+  Console.print("The master won {wins[0]} games as the plumber, and {wins[1]} as the electrician.")
+  if wins.sum() < 140 { panic("the master won too few games") }
+}
+
+// Plays both levels at once, and answers each with the other's moves.
+fn is_won_by_master(port: net.Port, masters_trade: Str, apprentices_trade: Str) -> Bool {
+  against_master = net.connect("127.0.0.1", port)
+  against_master.add("solo master {apprentices_trade}\n")
+  against_apprentice = net.connect("127.0.0.1", port)
+  against_apprentice.add("solo apprentice {masters_trade}\n")
+
+  // The plumber's first screen has no move to pass on.
+  if masters_trade == "plumber" { _ = read_turn(against_apprentice) }
+  loop {
+    heard = read_turn(against_master)
+    if heard.ends_with(invitation) { return heard.contains("The {masters_trade} wins") }
+    repeat_rivals_move(heard, against_apprentice)
+    repeat_rivals_move(read_turn(against_apprentice), against_master)
+  }
+}
+
+fn repeat_rivals_move(heard: [u8], player: net.Conn) {
+  for line in heard.utf8_lossy().lines() {
+    match line.trim_suffix(".").words().list() {
+      ["The", _, "laid", _, "from", from, "to", to] => player.add("{from} {to}\n")
+      ["The", _, "passed"] => player.add("pass\n")
+      else => {}
+    }
+  }
+}
+
 // Returns none if the server is full.
 fn visit(port: net.Port) -> net.Conn? {
   visitor = net.connect("127.0.0.1", port)
@@ -125,7 +219,7 @@ fn visit(port: net.Port) -> net.Conn? {
 
   // Until a visitor has typed something, a newcomer may take their place.
   visitor.add("look\n")
-  _ = read_until(visitor, "to start a game.\n")
+  _ = read_until(visitor, invitation)
   visitor
 }
 
@@ -140,11 +234,11 @@ fn start_game(port: net.Port, number: Int) -> Duel? {
   Duel { plumber, electrician }
 }
 
-fn Duel.play_to_the_end(self) {
+fn Duel.play_to_the_end(self, patience: Duration = 60s) {
   for (pipe, wire) in rounds {
-    _ = read_until(@plumber, "Your turn.\n")
+    _ = read_until(@plumber, "Your turn.\n", patience)
     @plumber.add("{pipe}\n")
-    _ = read_until(@electrician, "Your turn.\n")
+    _ = read_until(@electrician, "Your turn.\n", patience)
     @electrician.add("{wire}\r\n")
   }
 
@@ -153,17 +247,28 @@ fn Duel.play_to_the_end(self) {
 }
 
 fn expect_result(player: net.Conn, score: Str, verdict: Str) {
-  screen = read_until(player, "to start a game.\n")
+  screen = read_until(player, invitation)
   if not screen.contains("Score: {score}.\nGame over: every job is done or lost.\n{verdict}\n") {
     panic("the game had the wrong result")
   }
 }
 
-fn read_until(player: net.Conn, ending: Str) -> List<u8> {
+fn read_until(player: net.Conn, ending: Str, patience: Duration = 60s) -> List<u8> {
+  read_until_any(player, [ending], patience)
+}
+
+// Reads until it's the player's turn, or the game is over.
+fn read_turn(player: net.Conn, patience: Duration = 60s) -> List<u8> {
+  read_until_any(player, ["Your turn.\n", invitation], patience)
+}
+
+fn read_until_any(player: net.Conn, endings: [Str], patience: Duration) -> List<u8> {
+  start = Clock.monotonic()
   var received = List<u8>()
-  while not received.ends_with(ending) {
+  while not endings.any(ending => received.ends_with(ending)) {
     received.extend(tasks.limit_waits(60s, () => player.next()) else panic("the server went quiet"))
   }
 
+  if Clock.monotonic() - start > patience { panic("the server answered too slowly") }
   received
 }
