@@ -15,6 +15,8 @@ type Search { tips: Map<Spot, List<Tip>> = Map(), leads: List<Lead> = [] }
 // A piece for the open job that needs the fewest, which leaves it needing one fewer. The search
 // starts from all of them at once, and each round allows one more piece.
 pub fn choose_piece(view: View) -> Piece? {
+  claim if view.open_jobs().is_empty() { result is none }
+
   View { wall, viewer: trade, .. } = view
   var search = Search {}
   for each in view.open_jobs() { search.add(Tip.start(wall, each.fixture), none) }

@@ -176,6 +176,16 @@ pub fn Lobby.computer_against(self, id: PlayerId) -> PlayerId? {
 
 // Returns none unless this is a computer that's to move, and has time left.
 pub fn Lobby.prompt_for(self, id: PlayerId, now: MonotonicTime) -> Prompt? {
+  claim (result is not none) == @is_computers_turn(id, now)
+
+  // It's given what a person in its seat would be shown.
+  claim if result is some(prompt) {
+    @computers.get(id) == prompt.level
+      and @seat_of(id) is some(seat)
+      and @game_of(id) is some(duel)
+      and identical(prompt.view, duel.view(seat.trade))
+  }
+
   level = try @computers.get(id)
   if now >= (try @timers.get(id)).deadline { return none }
   :playing(seat) = @players.at(id).place else panic("a computer is always in a game")
@@ -190,6 +200,19 @@ pub fn Lobby.play_for_computer(
   move: Move,
   now: MonotonicTime,
 ) {
+  // A computer does nothing unless its own clock is running.
+  claim (old self).is_computers_turn(id, now) or identical(self, old self)
+
+  // A move stops that clock, so it can't make a second.
+  claim if (old self).is_computers_turn(id, now)
+      and (old self).seat_of(id)?.rival != id
+      and (old self).accepts(id, move) {
+    @timers.get(id) is none
+  }
+
+  // No other game is touched.
+  claim @keeps_games_except(old self, (old self).seat_of(id)?.game)
+
   if @prompt_for(id, now) is none { return }
   _ = @take_output(id)  // Nobody reads its screens, which would pile up.
   @play(edit tx, id, move, now)
@@ -300,6 +323,17 @@ pub fn Lobby.play(edit self, edit tx: Tx, mover: PlayerId, move: Move, now: Mono
     other == mover
       or other == (old self).seat_of(mover)?.rival
       or identical(@players.get(other), (old @players).get(other))
+  }
+
+  claim @keeps_games_except(old self, (old self).seat_of(mover)?.game)
+
+  // Once a game is over, nothing of its computer is left.
+  claim if (old self).seat_of(mover) is some(seat)
+      and (old self).game_after(mover, move) is some(duel)
+      and duel.ending() is not none {
+    every id in [mover, seat.rival] {
+      if (old @computers).has(id) { not @computers.has(id) and not @players.has(id) }
+    }
   }
 
   // Only a move that's accepted stops the mover's clock. If the game goes on, the rival's starts.

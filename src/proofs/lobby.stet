@@ -40,6 +40,28 @@ pub proof fn twins_get_the_same_screen(a: Lobby, b: Lobby, viewer: PlayerId, riv
   }
 }
 
+// A computer makes the same move, whichever of its rival's unfinished fixtures are jobs.
+pub proof fn computer_never_peeks(
+  a: Lobby,
+  b: Lobby,
+  id: PlayerId,
+  rival: PlayerId,
+  now: MonotonicTime,
+  later: MonotonicTime,
+) {
+  require a.is_twin_of(b, id, rival), a.computers.get(id) == b.computers.get(id)
+  claim if a.prompt_for(id, now) returns some(first)
+      and b.prompt_for(id, later) returns some(second) {
+    computer.choose_move(first.level, first.view) == computer.choose_move(second.level, second.view)
+  }
+
+  if a.seat_of(id) is some(seat)
+      and a.game_of(id) is some(first)
+      and b.game_of(id) is some(second) {
+    game.twins_look_the_same(first, second, seat.trade)
+  }
+}
+
 pub proof fn move_keeps_twins(
   a: Lobby,
   b: Lobby,

@@ -22,6 +22,12 @@ spec fn Lobby.has_only_told(self, earlier: Lobby, id: PlayerId, text: [u8]) -> B
     }
 }
 
+spec fn Lobby.keeps_games_except(self, earlier: Lobby, changed: PlayerId?) -> Bool {
+  every key: PlayerId {
+    key == changed or identical(@games.get(key), earlier.games.get(key))
+  }
+}
+
 // What one player has of the lobby. There's no game once it has ended.
 spec data Side { game: Game?, outbox: List<u8> }
 

@@ -26,6 +26,7 @@ pub fn no_line_reveals_a_job(
   prove if command.parse(line) fails _ { a.is_twin_of(b, viewer, rival) }
   prove if command.parse(line) returns :help | :rules | :quit { a.is_twin_of(b, viewer, rival) }
   prove if command.parse(line) returns :join(_) { a.is_twin_of(b, viewer, rival) }
+  prove if command.parse(line) returns :solo(_, _) { a.is_twin_of(b, viewer, rival) }
   prove if command.parse(line) returns :look { a.is_twin_of(b, viewer, rival) }
   proof if command.parse(line) returns :play(move) and a.may_be_twin_of(b, viewer) {
     lobby.move_keeps_twins(earlier_a, earlier_b, a, b, viewer, rival, sender, move)

@@ -19,3 +19,7 @@ pub spec fn Lobby.is_playing(self, id: PlayerId) -> Bool { @seat_of(id) is not n
 pub spec fn Lobby.accepts(self, mover: PlayerId, move: Move) -> Bool {
   @game_after(mover, move) is not none
 }
+
+spec fn Lobby.is_computers_turn(self, id: PlayerId, now: MonotonicTime) -> Bool {
+  @computers.has(id) and @timers.get(id) is some(timer) and now < timer.deadline
+}
