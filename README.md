@@ -34,11 +34,12 @@ Your turn.
     stet build
     tmp/main --listen 127.0.0.1:9000
 
-Each player connects from a UTF-8 terminal with a line-by-line client, such as `nc 127.0.0.1 9000`, and types `join`. The first is the plumber, and moves first. Many games can run at once, and nothing is saved.
+Each player connects from a UTF-8 terminal with a line-by-line client, such as `nc 127.0.0.1 9000`, and types `join`. The first is the plumber, and moves first. Someone who is alone can type `solo`, and play the computer. Many games can run at once, and nothing is saved.
 
 | Command | What it does |
 |-|-|
 | `join`, `join ROOM` | Plays the next person to join, or a friend who names the same room |
+| `solo`, `solo electrician master` | Plays the computer. Your trade and its level are optional, in either order, and are otherwise `plumber` and `apprentice` |
 | `lay J1 J4`, or just `J1 J4` | Lays a straight piece of one to three steps, from your own work |
 | `pass`, `resign`, `quit` | Skips a turn, gives up the game, or leaves |
 | `look`, `help`, `rules` | Shows the wall, the commands, or [the full rules](src/rules.txt) |
@@ -48,6 +49,14 @@ A turn lasts 300 seconds, and `--turn-seconds N` sets another length, from 2 to 
 Someone who is waiting to be joined is disconnected ten minutes after their last line. A client that keeps typing can still hold a place for as long as it likes.
 
 For practice, `--seed NUMBER` deals every game the same wall and jobs. The screen above is the electrician's with `--seed 1`, after `J1 J4`, `J7 M7`, `J4 M4`, `M7 P7`, `M4 P4`, `J7 G7` and `M4 M5`.
+
+## The computer
+It plays by the same rules and the same clock as a person, and knows only what a person in its seat would be shown. It always answers the same play in the same way, so with `--seed` you can replay a game and try another idea.
+
+- The apprentice minds its own work, and takes the job that needs the fewest pieces.
+- The master also blocks you and guards its own routes. It guesses your jobs from where your work is heading, and ends the game if you pass while it leads.
+
+On seeds 1 to 100, playing each trade once, the master wins 156 of the 200 games against the apprentice: 74 as the plumber, and 82 as the electrician. test/run.stet plays those games.
 
 ## What's proved
 The wall:
@@ -74,26 +83,36 @@ Secrets:
 - Until the game ends, a player's view of it has none of the rival's unfinished jobs.
 - Whatever either player types, the screens, news and refusals that are queued for a player are the same whichever of the rival's unfinished fixtures are jobs. That's so for as long as the game would still be going with either set of jobs. Nobody but the two players is told of a move.
 
+The computer:
+- It's given its own seat's view, and its move depends on nothing but that and its level. So it's the same move whichever of your unfinished fixtures are jobs, for as long as the game would still be going with either set.
+- It never resigns. On its turn, the move that it chooses is one that the game accepts. Its piece is checked against the wall on every move.
+- The apprentice passes exactly when it has no open job. The master passes if that wins the game, and otherwise lays a piece if it has an open job. That a piece was found for an open job is checked on every move.
+- Its move does nothing unless its own clock is running and has time left. An accepted move stops that clock, and changes no other game.
+- When a game ends, its computer is no longer among the players.
+
 ## Where the proofs stop
 - They cover calls that return, and don't rule out a panic or a search that never ends.
 - The rules of play are proved of the game. That a typed line reaches it as the right move, that a screen says what the game holds, and that a blocked piece is given the true reason, are only tested.
 - The clock is proved a step at a time, for whatever time each step is given. That this is the real time, that clocks are checked promptly and not during a shutdown, that people outside a game leave its clock alone, and when the warning comes, are only tested.
 - Secrecy is proved a line at a time, for two players who are seated as rivals, as they're proved to be when their game starts. That other people's commands leave that game alone, and that what's queued goes out on the right connection, are only tested. So is the deal's even choice of jobs. The time that a move takes does depend on the rival's jobs, as NOTES.md says.
+- That the computer moves at all, that the move which it chose is the one that's played, that its clock only runs on its own turn, and that each game gets a new computer, are only tested.
 
 ## What's only tested
 - Whole games are compared with a plain model, which has its own idea of legal pieces, lost jobs, scores, endings and winners.
 - Whole games are played twice over simulated connections, with other secret jobs, and a player has to be sent the same bytes until one ends.
 - Where the fixtures are, and which are jobs.
+- The apprentice's count of pieces, against a second way of counting, and against every series of up to two pieces. The master's blocking, guarding and strength.
 - Reading commands, a piece's shape, and drawing and wording a view, including the last screen.
 - Pairing, leaving, players who act at once or at the last moment, the limits on waiting and on silence, the longest line, and shutting down.
-- On real sockets, 200 games at a time, turns that run out during a flood, and a server that's full of players or of floods.
+- On real sockets, 200 games at a time, turns that run out during a flood, twenty games against the master beside one between people, and a server that's full of players, of computers or of floods.
 
-Indexes, ranges and the lobby's lookups are checked at run time. If one fails, that command is undone and its connection ends.
+Indexes, ranges and the lobby's lookups are checked at run time. If one fails, that command is undone and its connection ends. A check that fails on the computer's move ends its rival's connection.
 
 ## The code
 In src/, from the bottom up:
 - `grid`, `work` and `wall` have the geometry, what has been laid, and what may be laid.
 - `path`, `route` and `job` decide whether a job is done or lost.
 - `deal` and `game` run one duel, and `drawing` and `report` show it to a player.
-- `command`, `lobby`, `talk` and `main` are the server. The lobby holds the timers, and each connection has a second task in `talk` that checks its player's.
+- `computer` chooses a move, by asking `apprentice` or `master`. The master tries its ideas on a `sketch`, which is a fast copy of the wall that's made of `spots`.
+- `command`, `lobby`, `talk` and `main` are the server. The lobby holds the timers, and each connection has a second task in `talk` that checks its player's. A third runs any computer that they're playing, which thinks on a helper thread.
 - proofs/ has their lemmas. The proof of secrecy runs through its `secrecy`, `outbox`, `lobby` and `talk`, in that order.

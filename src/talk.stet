@@ -26,7 +26,7 @@ pub const options: listener.Options = listener.Options {
   idle_timeout: patience,
   shutdown_timeout: 4s,
   files_per_connection: 0,
-  memory_per_connection: 256 << 10,  // A player takes 35 KB, and a flood of lines up to 160 KB.
+  memory_per_connection: 256 << 10,  // A player takes 40 KB, and a flood of lines up to 160 KB.
   limits: tasks.Limits { cpu: :per_slice(10s), memory: 4 << 20 },
 }
 
