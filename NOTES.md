@@ -1,7 +1,7 @@
 # Notes
 
 ## Open questions
-- What should the master do when I've just passed, passing wouldn't win, and it has no open job? Here it passes, and takes the draw or the loss, since it can no longer score.
+- What should a try show when laying that piece would end the game? The screen from `lay` would have my rival's jobs, and even its "Game over" would tell me that none of them is left open. Rule 6 forbids both, so here the try looks like any other, with no ending, no winner and none of my rival's unfinished jobs.
 
 ## Rules that must always hold
 1. No stud ever has more holes than its allowance.
@@ -17,6 +17,9 @@
 11. The computer never peeks: none of its moves depends on which of my unfinished fixtures are jobs.
 12. On each of its turns the computer makes just one move, and it's one that would be accepted from a person. It makes none at any other time, or in any other game.
 13. Every rule that holds against a person holds against the computer.
+14. A try changes nothing: the game goes on exactly as if I hadn't typed it.
+15. My rival, whether a person or the computer, is told nothing of a try.
+16. A try is truthful: if I lay that piece in the same turn, it's accepted, and the pipes, wires, holes, my jobs and the score are as I was shown.
 
 ## Other rules that a player would notice
 - The outer studs bear two holes each, and the inner ones two or three.
@@ -49,3 +52,6 @@
 - The apprentice takes the open job that needs the fewest pieces, and lays a piece that leaves it needing one fewer. It passes exactly when it has no open job.
 - The master also blocks, and guards its own routes. On seeds 1 to 100, playing each trade once, it has to win at least 140 of the 200 games against the apprentice.
 - When I've just passed, the master passes if that wins it the game, even on a tie. At any other time, it lays a piece if it has an open job. With none, it may block until I pass.
+- When I've just passed and the master has no open job, it passes too, and takes the draw or the loss if that doesn't win, since it can no longer score.
+- A try's news is worded as what would happen. It never says that I'm waiting, and its last two lines are `That was only a try, and nothing has been laid.` and `Your turn.`
+- Whenever `lay` would be refused, `try` is refused in the same words. The exception is `try` followed by anything but two words, whose refusal gives `try J1 G1` as its example.
