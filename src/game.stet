@@ -218,6 +218,15 @@ pub fn View.open_jobs(self) -> List<Job> {
   @jobs.filter(each => each.job.trade == @viewer and each.status is :open).map(each => each.job)
 }
 
+// The view with the viewer's piece tried in it. Only the wall and the jobs' statuses change, so the
+// game never looks over: whether a piece would end it depends on the rival's secret jobs.
+pub fn View.with_piece(self, piece: Piece) -> View fails Refusal {
+  if @ending is not none { fail Refusal.game_over }
+  if @turn != @viewer { fail Refusal.not_your_turn }
+  wall = @wall.with_piece(@viewer, piece) catch obstacle { fail Refusal.blocked(obstacle) }
+  View { ..self, jobs: track(@jobs.map(each => each.job), wall), wall }
+}
+
 pub fn Game.view(self, viewer: Trade) -> View {
   // Until the game ends, the only jobs of the rival's that show are finished ones.
   claim @ending() is not none

@@ -73,3 +73,17 @@ test "a rival's job shows once it's finished, but not when it's lost" {
 test "every job shows when the game ends" {
   expect game_after("pass pass").view(each(Trade.all)).jobs.size == 2
 }
+
+test "a try of a piece that would end the game shows neither the end nor the rival's jobs" {
+  var game = game_after("J1-K1 J7-G7 K1-K2 G7-G6 K2-K3 G6-H6 pass J7-M7 pass M7-N7 pass N7-N4 pass")
+  tried = game.view(:electrician).with_piece(piece("N4-N3"))
+  expect tried.ending is none and tried.jobs == [TrackedJob { job: outlet(), status: :done }]
+
+  game.play(:electrician, :lay(piece("N4-N3")))
+  expect game.ending() == :no_open_jobs
+}
+
+test "a try is refused out of turn, and once the game is over" {
+  expect game_after("").view(:electrician).with_piece(piece("A1-B1")) fails :not_your_turn
+  expect game_after("pass pass").view(each(Trade.all)).with_piece(piece("J1-J2")) fails :game_over
+}

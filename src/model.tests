@@ -2,7 +2,7 @@
 // list, and then looks over the whole list for anything that's forbidden.
 import random
 import ./deal
-import ./game { Ending, Game, Move, TrackedJob }
+import ./game { Ending, Game, Move, TrackedJob, View }
 import ./grid { Piece, Spot }
 import ./helpers { random_piece, spot, useful_piece }
 import ./job { Job, Status }
@@ -207,7 +207,18 @@ fn expect_views_agree(history: History, duel: Game) {
   }
 }
 
-// The chances that each try is a useful piece, a pass or a forfeit. The rest are random pieces.
+// A try shows what its piece went on to do, but keeps the turn, and the rival's secrets.
+fn expect_try_agrees(history: History, duel: Game, tried: View) {
+  Turn { trade, statuses, .. } = history.latest()
+  expect tried.wall == duel.view(trade).wall and tried.turn == trade and tried.ending is none
+  expect Trade.all.all(each => tried.score(each) == history.score(each))
+
+  jobs =
+    List.filled_by(statuses.size, i => TrackedJob { job: history.jobs[i], status: statuses[i] })
+  expect tried.jobs == jobs.filter(each => each.job.trade == trade or each.status is :done)
+}
+
+// The chances that each move is a useful piece, a pass or a forfeit. The rest are random pieces.
 table Style | useful: F64 | pass: F64 | forfeit: F64 {
   aimless   | 0.05        | 0.001     | 0.0
   eager     | 0.6         | 0.02      | 0.0
@@ -235,14 +246,17 @@ fn play_against_model(seed: Int, style: Style) -> History {
     if move is :lay(piece) {
       model = model.with_piece(trade, piece) else {
         expect useful is none
+        expect duel.view(trade).with_piece(piece) fails :blocked(_)
         expect duel.play(trade, move) fails :blocked(_)
         continue
       }
     }
 
+    before = duel.view(trade)
     duel.play(trade, move)
     history.record(trade, move, model)
     expect_views_agree(history, duel)
+    if move is :lay(piece) { expect_try_agrees(history, duel, before.with_piece(piece)) }
   }
 
   history
@@ -251,6 +265,7 @@ fn play_against_model(seed: Int, style: Style) -> History {
 test "whole games agree with the model" { _ = play_against_model(each(0..40), each(Style.all)) }
 
 test "the games against the model end in every way" {
+  set_time_limit(120s)
   games = List.filled_by(
     80,
     seed => play_against_model(seed / 2, if seed % 2 == 0 { :eager } else { :restless }),
