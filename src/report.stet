@@ -2,7 +2,8 @@
 import ./computer { Level }
 import ./drawing
 import ./game { Ending, Move, Refusal, TrackedJob, View }
-import ./grid
+import ./grid { Piece }
+import ./job { Job }
 import ./wall { Obstacle }
 import ./work { Trade }
 
@@ -47,7 +48,7 @@ fn is_news(shown: TrackedJob, before: View) -> Bool {
 
 fn job_news(shown: TrackedJob, viewer: Trade) -> Text {
   name = subject(shown.job.trade, viewer)
-  fixture = "{shown.job.trade.fixture_name} at {shown.job.fixture}"
+  fixture = fixture_text(shown.job)
   match shown.status {
     :done => "{name} joined the {fixture}, for {shown.job.points()} points!\n"
     :lost => "Your {fixture} is lost: no legal route remains.\n"
@@ -55,13 +56,34 @@ fn job_news(shown: TrackedJob, viewer: Trade) -> Text {
   }
 }
 
+pub fn after_try(piece: Piece, before: View, after: View) -> Text {
+  var news = "You would lay {after.viewer.material} from {piece.from} to {piece.to}.\n"
+  for shown in after.jobs {
+    if is_news(shown, before) { news.add(job_forecast(shown)) }
+  }
+
+  screen(after, news, reminder: "That was only a try, and nothing has been laid.\n")
+}
+
+fn job_forecast(shown: TrackedJob) -> Text {
+  fixture = fixture_text(shown.job)
+  match shown.status {
+    :done => "You would join the {fixture}, for {shown.job.points()} points.\n"
+    :lost => "Your {fixture} would be lost: no legal route would remain.\n"
+    :open => ""
+  }
+}
+
+fn fixture_text(job: Job) -> Text { "{job.trade.fixture_name} at {job.fixture}" }
+
 // The news goes under the wall, where it can't scroll out of sight.
-pub fn screen(view: View, news: Str = "") -> Text {
+pub fn screen(view: View, news: Str = "", reminder: Str = "") -> Text {
   rival = view.viewer.rival()
   var text = "\n{drawing.draw(view)}{legend}\n\n{news}"
   text.add("Your jobs: {job_list(view, view.viewer)}.\n")
   if view.ending is not none { text.add("The {rival}'s jobs: {job_list(view, rival)}.\n") }
   text.add("Score: you {view.score(view.viewer)}, the {rival} {view.score(rival)}.\n")
+  text.add(reminder)
   text + match view.ending {
     some(ending) => "Game over: {why_it_ended(ending)}.\n{verdict(view)}\n"
     none => if view.turn == view.viewer { "Your turn.\n" } else { "Waiting for the {rival}.\n" }

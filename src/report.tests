@@ -2,8 +2,8 @@ import ./deal { Deal }
 import ./helpers { piece, spot, wall_with }
 import ./job { Job }
 
-// What the viewer reads under the wall, after the last of these pieces.
-fn last_report(viewer: Trade, pieces: Str) -> List<Text> {
+// What the viewer reads under the wall, after the last of these pieces, or after then trying one.
+fn last_report(viewer: Trade, pieces: Str, tried: Piece? = none) -> List<Text> {
   jobs = wall_with().fixtures.map((fixture, trade) => Job { trade, fixture })
   var duel = game.Game(Deal { wall: wall_with(), jobs }), text = opening(duel.view(viewer), 45)
   for word in pieces.words() {
@@ -16,6 +16,10 @@ fn last_report(viewer: Trade, pieces: Str) -> List<Text> {
 
     duel.play(before.turn, move)
     text = after_move(before.turn, move, before, duel.view(viewer))
+  }
+
+  if tried is some(trial) {
+    text = after_try(trial, duel.view(viewer), duel.view(viewer).with_piece(trial))
   }
 
   (text.cut_text("\n\n").1 else panic("no blank line")).lines().map(line => "{line}")
@@ -75,6 +79,33 @@ test "a win on time at a level score isn't called a draw or a tie" {
     "Score: you 0, the plumber 0.",
     "Game over: the plumber ran out of time.",
     "You win.",
+  ]
+}
+
+test "a try tells of a job that would be lost, unless it's lost already" {
+  pieces = "J1-J4 J7-G7 J4-J6 pass"
+  expect last_report(:plumber, pieces, tried: piece("J6-H6")) == [
+    "You would lay pipe from J6 to H6.",
+    "Your sink at F5 would be lost: no legal route would remain.",
+    "Your jobs: F5 for 2 (lost).",
+    "Score: you 0, the electrician 0.",
+    "That was only a try, and nothing has been laid.",
+    "Your turn.",
+  ]
+
+  later = last_report(:plumber, "{pieces} J6-H6 pass", tried: piece("J1-K1"))
+  expect later[..2] == ["You would lay pipe from J1 to K1.", "Your jobs: F5 for 2 (lost)."]
+}
+
+test "a try of the game's last piece tells of the job and the score, but not of the end" {
+  pieces = "J1-G1 J7-M7 G1-F1 M7-N7 F1-F4 N7-N4 F4-F5"
+  expect last_report(:electrician, pieces, tried: piece("N4-N3")) == [
+    "You would lay wire from N4 to N3.",
+    "You would join the outlet at N3, for 2 points.",
+    "Your jobs: N3 for 2 (done).",
+    "Score: you 2, the plumber 2.",
+    "That was only a try, and nothing has been laid.",
+    "Your turn.",
   ]
 }
 
