@@ -5,6 +5,7 @@ import tasks
 import ./computer { Level }
 import ./deal { Deal }
 import ./game { Game, Move, Refusal, View }
+import ./grid { Piece }
 import ./report
 import ./work { Trade }
 
@@ -12,6 +13,7 @@ part proofs/outbox, proofs/lobby, proofs/timers
 
 const max_wait = 10m
 const already_playing = "you're already in a game"
+const not_playing = "you aren't in a game"
 const one_minute_left = "One minute left.\n"
 const output_added = tasks.Notify.new()
 const timer_set = tasks.Notify.new()
@@ -314,6 +316,20 @@ fn Lobby.surroundings(self, id: PlayerId) -> Text {
   }
 }
 
+pub fn Lobby.try_piece(edit self, edit tx: Tx, id: PlayerId, piece: Piece) {
+  @tell(edit tx, id, @answer_to_try(id, piece))
+}
+
+fn Lobby.answer_to_try(self, id: PlayerId, piece: Piece) -> Text {
+  :playing(seat) = @players.at(id).place else return apology(not_playing)
+  before = @games.at(seat.game).view(seat.trade)
+  after = before.with_piece(piece) catch refusal {
+    return apology(report.refusal(seat.trade, refusal))
+  }
+
+  report.after_try(piece, before, after)
+}
+
 pub fn Lobby.play(edit self, edit tx: Tx, mover: PlayerId, move: Move, now: MonotonicTime) {
   // A refusal goes to the mover alone, and each player is told of a move from their own views.
   claim @has_reported(old self, mover, move)
@@ -349,8 +365,7 @@ pub fn Lobby.play(edit self, edit tx: Tx, mover: PlayerId, move: Move, now: Mono
     @has_timers_of(old self)
   }
 
-  :playing(own) =
-    @players.at(mover).place else return @refuse(edit tx, mover, "you aren't in a game")
+  :playing(own) = @players.at(mover).place else return @refuse(edit tx, mover, not_playing)
   before = copy @games.at(own.game)
   after = match before.outcome_of(own.trade, move) {
     :played(duel) => duel

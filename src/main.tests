@@ -795,7 +795,7 @@ test "a computer that's the plumber starts by itself, and a game can be replayed
 }
 
 fn has_empty_wall(screen: Str) -> Bool {
-  (drawing, _) = screen.cut_text("S sink")
+  drawing = wall_of(screen)
   ["═", "║", "─", "│"].all(stroke => not drawing.contains(stroke))
 }
 
@@ -893,4 +893,164 @@ test "a game against the computer doesn't hold up a shutdown, and isn't decided 
     expect since.exit_codes() == [0] and time_since(since) < 1s
     expect receive("ann") == shutting_down
   })
+}
+
+const only_a_try = "That was only a try, and nothing has been laid.\nYour turn.\n"
+
+fn wall_of(screen: Str) -> Text { screen.cut_text("S sink").0 }
+
+// The three characters that a screen has for a spot. A stud's count of holes is in row 8.
+fn drawn_at(screen: Str, name: Str) -> Text {
+  line = screen.lines()[1 + 2 * Int('8' - name[1])].char_list()
+  start = 2 + 4 * Int(name[0] - 'A')
+  line[start..start + 3].map(each => "{each}").join("")
+}
+
+test "the help tells of try" with scenarios {
+  with_server(() => { expect send("ann", "help\n").contains("\ntry J1 G1 ") })
+}
+
+test "a try is shown to its player alone, and lays nothing" with scenarios {
+  with_turns_of(300s, () => {
+    _ = start_game("ann", "bob")
+    tried = send("ann", "TRY j1 g1\n")
+    expect tried.contains("═══(═)══════D") and drawn_at(tried, "H8") == "1/2"
+    expect tried.ends_with("""
+
+
+      You would lay pipe from J1 to G1.
+      Your jobs: M5 for 2 (open), O4 for 2 (open), S6 for 3 (open).
+      Score: you 0, the electrician 0.
+      {only_a_try}
+      """)
+
+    expect send("ann", "try G1 G2\n")
+      == "Sorry, one end has to be on your pipe, or on the drain at J1.\n"
+    screen = send("ann", "look\n")
+    expect has_empty_wall(screen) and drawn_at(screen, "H8") == "0/2"
+    expect receive("bob") == ""
+  })
+}
+
+test "a try shows the job that its piece goes on to finish" with scenarios {
+  with_turns_of(300s, () => {
+    _ = play_slowly(seven_moves[..6], 3s)
+    tried = send("ann", "try M4 M5\n")
+    expect ["M5", "M2", "M1"].map(name => drawn_at(tried, name)) == ["*S*", " : ", " : "]
+    expect tried.ends_with("""
+
+
+      You would lay pipe from M4 to M5.
+      You would join the sink at M5, for 2 points.
+      Your jobs: M5 for 2 (done), O4 for 2 (done), S6 for 3 (open).
+      Score: you 4, the electrician 0.
+      {only_a_try}
+      """)
+
+    screen = send("ann", "look\n")
+    expect screen.contains("M5 for 2 (open)")
+      and screen.contains("Score: you 2, the electrician 0.")
+    expect wall_of(send("ann", "M4 M5\n")) == wall_of(tried)
+    heard = receive("bob")
+    expect heard.count("Score:") == 1 and drawn_at(heard, "M3") == "xOx"
+    expect heard.ends_with("""
+
+
+      The plumber laid pipe from M4 to M5.
+      The plumber joined the sink at M5, for 2 points!
+      Your outlet at M3 is lost: no legal route remains.
+      Your jobs: F2 for 2 (open), M3 for 2 (lost), S4 for 3 (open).
+      Score: you 0, the plumber 4.
+      Your turn.
+
+      """)
+  })
+}
+
+test "a try shows the job that a stud's last hole would cost" with scenarios {
+  with_turns_of(300s, () => {
+    _ = play_slowly(["J1 G1", "J7 J4", "J1 J4"], 3s)
+    tried = send("bob", "try J5 H5\n")
+    expect drawn_at(tried, "F2") == "xOx" and drawn_at(tried, "H8") == "2/2"
+    expect tried.contains("""
+      You would lay wire from J5 to H5.
+      Your outlet at F2 would be lost: no legal route would remain.
+      Your jobs: F2 for 2 (lost), M3 for 2 (open), S4 for 3 (open).
+      """)
+
+    screen = send("bob", "look\n")
+    expect screen.contains("F2 for 2 (open)") and drawn_at(screen, "H8") == "1/2"
+  })
+}
+
+fn expect_refused_alike(connection: Str, ends: Str, reason: Str) {
+  for verb in ["try", "lay"] {
+    expect send(connection, "{verb} {ends}\n") == "Sorry, {reason}.\n"
+  }
+}
+
+test "a try is refused in the same words as lay, unless it doesn't name two ends" with scenarios {
+  with_turns_of(300s, () => {
+    for line in ["look\n", "join\n"] {
+      _ = send("ann", line)
+      expect_refused_alike("ann", "J1 J4", "you aren't in a game")
+    }
+
+    _ = start_game("ann", "bob")
+    expect_refused_alike("bob", "J7 J4", "it's the plumber's turn")
+    expect_refused_alike("ann", "J1 J5", "a piece has to be straight, and one to three steps long")
+    expect_refused_alike(
+      "ann",
+      "J1 Z9",
+      "a spot is a letter from A to S and a number from 1 to 7, such as J1",
+    )
+    for line in ["try\n", "try pass\n", "try J1 J2 J3\n"] {
+      expect send("ann", line) == "Sorry, name both ends of the piece, as in \"try J1 G1\".\n"
+    }
+  })
+}
+
+test "two passes end the game, even with a try between them" with scenarios {
+  with_turns_of(300s, () => {
+    _ = play_slowly(["pass"], 3s)
+    expect send("bob", "try J7 J4\n").ends_with(only_a_try)
+    for screen in [send("bob", "pass\n"), receive("ann")] {
+      expect has_empty_wall(screen)
+      expect screen.ends_with("Game over: both players passed.\nIt's a draw.\n{invitation}")
+    }
+  })
+}
+
+test "tries don't stop the clock" with scenarios {
+  with_turns_of(2s, () => {
+    start = start_timed_game()
+    for elapsed in [500ms, 1s, 1.5s] {
+      wait_until(elapsed, start)
+      expect write_bytes("ann", "try J1 J4\n", 50ms).bytes().ends_with(only_a_try)
+    }
+
+    for screen in [receive_at(2s, start, "bob"), receive("ann")] {
+      expect has_empty_wall(screen) and screen.contains("Game over: the plumber ran out of time.")
+    }
+  })
+}
+
+test "the computer plays the same game, whatever its rival has tried" with scenarios {
+  level = each("master", "apprentice")
+  var games = List<Text>()
+  for tries in ["", "try J1 G1\ntry J1 M1\n"] {
+    with_turns_of(300s, () => {
+      opening = send("ann", "solo {level}\n")
+      for line in tries.lines() {
+        tried = send("ann", "{line}\n")
+        expect tried.count("Score:") == 1 and tried.ends_with(only_a_try)
+      }
+
+      wait(2s)
+      expect receive("ann") == ""
+      games.push(opening + send("ann", "J1 J4\n") + pass_to_the_end("ann").join(""))
+    })
+  }
+
+  expect games[0] == games[1]
 }

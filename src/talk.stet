@@ -156,6 +156,7 @@ fn obey(edit state: Lobby, edit tx: Tx, id: PlayerId, line: [u8], now: Monotonic
     :join(room) => state.join(edit tx, id, room, now)
     :solo(trade, level) => state.solo(edit tx, id, trade, level, now)
     :play(move) => state.play(edit tx, id, move, now)
+    :try_piece(piece) => state.try_piece(edit tx, id, piece)
     :look => state.look(edit tx, id)
     :help => state.tell(edit tx, id, help)
     :rules => state.tell(edit tx, id, rules)
