@@ -1,11 +1,14 @@
 // The proofs about what a player is told suppose that rivals sit at the same game, and that nobody
 // else disturbs it. This compares the seating with a plain list, as players come and go and time
 // passes.
+import ./helpers
+
 type Who = Int where 0 <= it < 5
 
 type Action =
   | join
   | join_attic
+  | try_piece
   | pass
   | resign
   | reconnect
@@ -87,6 +90,9 @@ test "players are seated as a plain list says, and only hear from their rivals" 
         room = if action is :join { "" } else { "attic" }
         lobby.join(edit tx, id, room, now)
         seating.join(id, room, now)
+      }
+      :try_piece => for ends in ["J1-J2", "J7-J6"] {
+        lobby.try_piece(edit tx, id, helpers.piece(ends))
       }
       :pass => {
         lobby.play(edit tx, id, :pass, now)

@@ -24,9 +24,10 @@ fn with_turns_of(length: Duration, scenario: fn()) {
   scenarios.run(main, settings: arguments + ["--seed", "1", "--turn-seconds", seconds], scenario)
 }
 
+// The turns are long, since each line of a scripted game takes seconds, and many may be refused.
 fn with_deal(dealt: Deal, scenario: fn()) {
   scenarios.run(() => {
-    serve(cli.read<Options>("test").listen, dealt, 300)
+    serve(cli.read<Options>("test").listen, dealt, 3600)
     0
   }, settings: arguments, scenario)
 }
@@ -109,6 +110,7 @@ test "each connection is only shown its own open jobs" with scenarios {
 data Typed { trade: Trade, line: Text }
 
 // The lines of a whole game, with mistakes and moves out of turn, apart from the move that ends it.
+// Each piece is tried first, even one that would end the game.
 fn lines_of_game(dealt: Deal, seed: Int) -> (List<Typed>, Game) {
   var duel = Game(dealt), rng = random.new(seed)
   var lines = Trade.all.map(trade => Typed { trade, line: "join" })
@@ -122,6 +124,7 @@ fn lines_of_game(dealt: Deal, seed: Int) -> (List<Typed>, Game) {
 
     useful = if rng.chance(0.7) { useful_piece(duel.view(trade)) } else { none }
     piece = useful else random_piece(edit rng)
+    lines.push(Typed { trade, line: "try {piece.from} {piece.to}" })
     is_pass = rng.chance(0.03)
     if duel.outcome_of(trade, if is_pass { :pass } else { :lay(piece) }) is :played(next) {
       if next.ending() is not none { return (lines, duel) }
@@ -192,6 +195,7 @@ test "a player is sent the same, whichever of the rival's unfinished fixtures ar
     "You joined",
     "The {rival} joined",
     "is lost",
+    "You would join",
     "{rival}'s turn",
     "one end has to be",
     "already in a game",
@@ -401,7 +405,7 @@ test "a visitor's ten minutes start again with each line" with scenarios {
 
 test "a player may wait for a rival for as long as they keep typing" with scenarios {
   with_server(() => {
-    for line in ["join", "", "qiut", "pass", "help", "join attic", "join"] {
+    for line in ["join", "", "qiut", "pass", "try J1 J4", "help", "join attic", "join"] {
       expect not send("ann", "{line}\n").contains("Goodbye")
       wait(599s)
     }
@@ -1053,4 +1057,60 @@ test "the computer plays the same game, whatever its rival has tried" with scena
   }
 
   expect games[0] == games[1]
+}
+
+test "a whole game goes as it would without its tries, and only their player hears of them"
+    with scenarios {
+  set_time_limit(120s)
+  (viewer, seed) = (each(Trade.all), each(0..4))
+  dealt = deal.from_seed(seed)
+  (lines, _) = lines_of_game(dealt, seed)
+  var other_lines = List<Typed>(), other_replies = List<Text>()
+  for i, reply in overhear(viewer, dealt, lines) {
+    if lines[i].line.starts_with("try") {
+      expect reply.is_empty() == (lines[i].trade != viewer)
+    } else {
+      other_lines.push(lines[i])
+      other_replies.push(reply)
+    }
+  }
+
+  expect overhear(viewer, dealt, other_lines) == other_replies
+  expect not other_replies.join("").contains("ran out of time")
+}
+
+test "a try looks the same, whether or not its piece would end the game" with scenarios {
+  var tries = List<Text>()
+  for (outlet, is_last_piece) in [("M3", true), ("F2", false)] {
+    jobs: List<Job> = [
+      Job { trade: :plumber, fixture: spot("M5") },
+      Job { trade: :electrician, fixture: spot(outlet) },
+    ]
+    with_deal(Deal { ..deal.from_seed(1), jobs }, () => {
+      _ = play_slowly(seven_moves[..6], 3s)
+      tries.push(send("ann", "try M4 M5\n"))
+      expect send("ann", "M4 M5\n").contains("Game over") == is_last_piece
+    })
+  }
+
+  expect tries[0] == tries[1] and tries[0].ends_with(only_a_try)
+}
+
+test "a try that races the rival's move is either out of turn, or made on the new wall"
+    with scenarios {
+  with_turns_of(300s, () => {
+    _ = start_game("ann", "bob")
+    (ann, bob) = simulate(
+      only: [],
+      () => tasks.all(
+        () => send_and_listen("ann", "J1 G1\n"),
+        () => send_and_listen("bob", "try J7 G7\n"),
+      ),
+    )
+    expect ann.count("Score:") == 1 and not ann.contains("would")
+
+    tried = send("bob", "try J7 G7\n")
+    expect drawn_at(tried, "H8") == "2/2"
+    expect bob.ends_with(tried) != bob.starts_with("Sorry, it's the plumber's turn.\n")
+  })
 }
