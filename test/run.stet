@@ -34,14 +34,17 @@ type Duel { plumber: net.Conn, electrician: net.Conn }
 
 fn main() {
   with_server([], play_beside_a_flood)
-  with_server([], options: ["--turn-seconds", "2"], stall_every_game)
+  for line in ["rules\n", "try J1 G1\n"] {
+    with_server([], options: ["--turn-seconds", "2"], port => stall_every_game(port, line))
+  }
+
   with_server([scarce_memory], play_every_game_that_fits)
   with_server([], play_beside_masters)
   with_server([scarce_memory], play_every_master_that_fits)
   measure_the_master()
 
-  // These have the costliest reply, the most reply for the time spent, and the most input.
-  for line in ["\n", "rules\n", "{"look".pad_end(1024)}\n"] {
+  // These have the two costliest replies, the most reply for the time spent, and the most input.
+  for line in ["try J1 G1\n", "\n", "rules\n", "{"look".pad_end(1024)}\n"] {
     with_server([scarce_memory], port => play_while_floods_fill_the_server(port, line))
   }
 }
@@ -78,15 +81,15 @@ fn play_beside_a_flood(port: net.Port) {
   })
 }
 
-// Every plumber floods the server with requests for the rules, and never reads.
-fn stall_every_game(port: net.Port) {
+// Every plumber floods the server with the line, and never reads.
+fn stall_every_game(port: net.Port, line: Str) {
   _ = tasks.map_index(stalled_game_count, number => {
     before_start = Clock.monotonic()
     duel = start_game(port, number) else panic("the server is full")
     _ = read_until(duel.electrician, "Waiting for the plumber.\n")
     after_start = Clock.monotonic()
 
-    _ = Net.write_some(duel.plumber, "rules\n".repeat(flood_size / 6))
+    _ = Net.write_some(duel.plumber, line.repeat(flood_size / line.size))
     screen = read_until(duel.electrician, invitation)
     if not screen.contains("Game over: the plumber ran out of time.\nYou win.\n") {
       panic("a stalled game had the wrong result")
