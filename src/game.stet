@@ -221,6 +221,10 @@ pub fn View.open_jobs(self) -> List<Job> {
 // The view with the viewer's piece tried in it. Only the wall and the jobs' statuses change, so the
 // game never looks over: whether a piece would end it depends on the rival's secret jobs.
 pub fn View.with_piece(self, piece: Piece) -> View fails Refusal {
+  claim if succeeds {
+    result.ending is none and result.viewer == @viewer and result.turn == @viewer
+  }
+
   if @ending is not none { fail Refusal.game_over }
   if @turn != @viewer { fail Refusal.not_your_turn }
   wall = @wall.with_piece(@viewer, piece) catch obstacle { fail Refusal.blocked(obstacle) }
@@ -257,5 +261,32 @@ pub fn Game.view(self, viewer: Trade) -> View {
     is_after_pass: @passes_in_a_row > 0,
     ending,
     leader: @leader(),
+  }
+}
+
+// A try is refused just when laying its piece would be, and for the same reason. Otherwise it shows
+// the wall, the player's jobs and the scores that laying it would give.
+pub proof fn try_is_truthful(duel: Game, trade: Trade, piece: Piece) {
+  claim if duel.view(trade) returns view and duel.outcome_of(trade, :lay(piece)) returns outcome {
+    if view.with_piece(piece) fails refusal { outcome is :refused(reason) and reason == refusal }
+      and if view.with_piece(piece) returns tried {
+        outcome is :played(next)
+          and identical(tried.wall, next.wall)
+          and tried.jobs
+            == next.jobs.filter(each => each.job.trade == trade or each.status is :done)
+          and every each: Trade { tried.score(each) == next.earned(each) }
+      }
+  }
+
+  if duel.view(trade) returns view
+      and view.with_piece(piece) returns tried
+      and duel.outcome_of(trade, :lay(piece)) returns :played(next) {
+    own_piece_uncovers_no_job(duel, next, trade, piece)
+    prove tried.jobs.map(each => each.job) == duel.known_jobs(trade)
+    same_jobs_stand_alike(
+      tried.jobs,
+      next.jobs.filter(each => each.job.trade == trade or each.status is :done),
+      next.wall,
+    )
   }
 }

@@ -317,6 +317,11 @@ fn Lobby.surroundings(self, id: PlayerId) -> Text {
 }
 
 pub fn Lobby.try_piece(edit self, edit tx: Tx, id: PlayerId, piece: Piece) {
+  // A try changes nothing but its own player's outbox.
+  claim (old self).answer_to_try(id, piece) returns _
+  claim @has_only_told(old self, id, (old self).answer_to_try(id, piece))
+  claim identical(self, Lobby { ..old self, players: @players })
+
   @tell(edit tx, id, @answer_to_try(id, piece))
 }
 

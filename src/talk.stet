@@ -146,6 +146,11 @@ fn obey(edit state: Lobby, edit tx: Tx, id: PlayerId, line: [u8], now: Monotonic
     command.parse(line) returns :play(move) and (old state).accepts(id, move)
   }
 
+  // A try in a game changes no game, seat or clock, and nobody else is told of it.
+  claim if (old state).is_playing(id) and command.parse(line) returns :try_piece(_) {
+    state.has_only_answered(old state, id)
+  }
+
   state.restart_wait(edit tx, id, now)
   request = command.parse(line) catch mistake {
     state.refuse(edit tx, id, mistake.message)

@@ -40,6 +40,25 @@ pub proof fn twins_get_the_same_screen(a: Lobby, b: Lobby, viewer: PlayerId, riv
   }
 }
 
+pub proof fn twins_answer_a_try_alike(
+  a: Lobby,
+  b: Lobby,
+  viewer: PlayerId,
+  rival: PlayerId,
+  piece: Piece,
+) {
+  require a.is_twin_of(b, viewer, rival)
+  claim if a.answer_to_try(viewer, piece) returns first {
+    if b.answer_to_try(viewer, piece) returns second { first == second }
+  }
+
+  if a.seat_of(viewer) is some(seat)
+      and a.game_of(viewer) is some(first)
+      and b.game_of(viewer) is some(second) {
+    game.twins_look_the_same(first, second, seat.trade)
+  }
+}
+
 // A computer makes the same move, whichever of its rival's unfinished fixtures are jobs.
 pub proof fn computer_never_peeks(
   a: Lobby,

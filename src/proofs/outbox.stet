@@ -13,8 +13,12 @@ spec fn Lobby.outbox_of(self, id: PlayerId) -> [u8] {
 
 // Whether this is the earlier lobby, with just this text added to that player's outbox.
 spec fn Lobby.has_only_told(self, earlier: Lobby, id: PlayerId, text: [u8]) -> Bool {
+  @has_only_answered(earlier, id) and @outbox_of(id) == earlier.outbox_of(id) + text
+}
+
+// The same, whatever the player has been told.
+pub spec fn Lobby.has_only_answered(self, earlier: Lobby, id: PlayerId) -> Bool {
   @players.get(id)?.place == earlier.players.get(id)?.place
-    and @outbox_of(id) == earlier.outbox_of(id) + text
     and identical(@games, earlier.games)
     and @has_timers_of(earlier)
     and every other: PlayerId {

@@ -74,3 +74,39 @@ proof fn known_jobs_stand_alike(a: Game, b: Game, viewer: Trade) {
     a.earned(trade) == score(first, trade) and b.earned(trade) == score(second, trade)
   }
 }
+
+proof fn same_jobs_stand_alike(first: [TrackedJob], second: [TrackedJob], wall: Wall) {
+  require first.map(each => each.job) == second.map(each => each.job)
+  require every each in first { each.is_true_of(wall) }
+  require every each in second { each.is_true_of(wall) }
+  claim first == second
+}
+
+proof fn own_piece_uncovers_no_job(before: Game, after: Game, mover: Trade, piece: Piece) {
+  require after.wall.adds_only(before.wall, mover, piece), before.jobs.size == after.jobs.size
+  require every i, each in before.jobs { each.job == after.jobs[i].job }
+  claim before.known_jobs(mover) == after.known_jobs(mover)
+
+  prove every i, each in before.jobs {
+    each.job.trade == mover or (each.status is :done) == (after.jobs[i].status is :done)
+  } by {
+    piece_only_joins_its_own(each.job, before.wall, after.wall, mover, piece)
+  }
+
+  same_jobs_are_known(before.jobs, after.jobs, mover)
+}
+
+proof fn same_jobs_are_known(a: [TrackedJob], b: [TrackedJob], viewer: Trade) {
+  require a.size == b.size
+  require every i, each in a {
+    each.job == b[i].job
+      and (each.job.trade == viewer or (each.status is :done) == (b[i].status is :done))
+  }
+
+  claim a.filter(each => each.job.trade == viewer or each.status is :done).map(each => each.job)
+    == b.filter(each => each.job.trade == viewer or each.status is :done).map(each => each.job)
+
+  if not a.is_empty() {
+    same_jobs_are_known(a[..a.size - 1], b[..b.size - 1], viewer)
+  }
+}

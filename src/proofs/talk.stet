@@ -28,6 +28,11 @@ pub fn no_line_reveals_a_job(
   prove if command.parse(line) returns :join(_) { a.is_twin_of(b, viewer, rival) }
   prove if command.parse(line) returns :solo(_, _) { a.is_twin_of(b, viewer, rival) }
   prove if command.parse(line) returns :look { a.is_twin_of(b, viewer, rival) }
+  proof if command.parse(line) returns :try_piece(piece) {
+    lobby.twins_answer_a_try_alike(earlier_a, earlier_b, viewer, rival, piece)
+  }
+
+  prove if command.parse(line) returns :try_piece(_) { a.is_twin_of(b, viewer, rival) }
   proof if command.parse(line) returns :play(move) and a.may_be_twin_of(b, viewer) {
     lobby.move_keeps_twins(earlier_a, earlier_b, a, b, viewer, rival, sender, move)
   }
