@@ -41,8 +41,11 @@ Each player connects from a UTF-8 terminal with a line-by-line client, such as `
 | `join`, `join ROOM` | Plays the next person to join, or a friend who names the same room |
 | `solo`, `solo electrician master` | Plays the computer. Your trade and its level are optional, in either order, and are otherwise `plumber` and `apprentice` |
 | `lay J1 J4`, or just `J1 J4` | Lays a straight piece of one to three steps, from your own work |
+| `try J1 J4` | Shows what laying that piece would do, and lays nothing |
 | `pass`, `resign`, `quit` | Skips a turn, gives up the game, or leaves |
 | `look`, `help`, `rules` | Shows the wall, the commands, or [the full rules](src/rules.txt) |
+
+On your turn you may try as many pieces as you like. Each starts from the real wall, your rival isn't told, and your clock keeps running. A try never says whether its piece would end the game, since that depends on your rival's secret jobs.
 
 A turn lasts 300 seconds, and `--turn-seconds N` sets another length, from 2 to 3600. A player whose time runs out loses, whatever the score. If turns are longer than a minute, they're warned when one is left.
 
@@ -79,6 +82,11 @@ The clock:
 - Nothing that a player types in a game changes anyone's clock, apart from a move that's accepted.
 - Only the player to move can run out of time, and no line is read as doing so. Checking a clock before its deadline ends no game or wait, and tells nobody else anything.
 
+Tries:
+- A try in a game changes no game, seat or clock, and nothing is queued for anyone else, whether a person or the computer.
+- A game refuses a try exactly when it would refuse to lay that piece, and for the same reason.
+- Otherwise the try has the wall, your jobs and the scores that laying the piece would give. It has no ending, and none of the rival's unfinished jobs.
+
 Secrets:
 - Until the game ends, a player's view of it has none of the rival's unfinished jobs.
 - Whatever either player types, the screens, news and refusals that are queued for a player are the same whichever of the rival's unfinished fixtures are jobs. That's so for as long as the game would still be going with either set of jobs. Nobody but the two players is told of a move.
@@ -92,7 +100,7 @@ The computer:
 
 ## Where the proofs stop
 - They cover calls that return, and don't rule out a panic or a search that never ends.
-- The rules of play are proved of the game. That a typed line reaches it as the right move, that a screen says what the game holds, and that a blocked piece is given the true reason, are only tested.
+- The rules of play are proved of the game. That a typed line reaches it as the right move or try, that a screen says what the game holds, and that a blocked piece is given the true reason, are only tested.
 - The clock is proved a step at a time, for whatever time each step is given. That this is the real time, that clocks are checked promptly and not during a shutdown, that people outside a game leave its clock alone, and when the warning comes, are only tested.
 - Secrecy is proved a line at a time, for two players who are seated as rivals, as they're proved to be when their game starts. That other people's commands leave that game alone, and that what's queued goes out on the right connection, are only tested. So is the deal's even choice of jobs. The time that a move takes does depend on the rival's jobs, as NOTES.md says.
 - That the computer moves at all, that the move which it chose is the one that's played, that its clock only runs on its own turn, and that each game gets a new computer, are only tested.
@@ -100,9 +108,10 @@ The computer:
 ## What's only tested
 - Whole games are compared with a plain model, which has its own idea of legal pieces, lost jobs, scores, endings and winners.
 - Whole games are played twice over simulated connections, with other secret jobs, and a player has to be sent the same bytes until one ends.
+- Whole games are played with and without their tries, and a player has to be sent the same bytes, apart from the answers to their own tries.
 - Where the fixtures are, and which are jobs.
 - The apprentice's count of pieces, against a second way of counting, and against every series of up to two pieces. The master's blocking, guarding and strength.
-- Reading commands, a piece's shape, and drawing and wording a view, including the last screen.
+- Reading commands, a piece's shape, and drawing and wording a view, including the last screen and a try's. That `try` is refused in the same words as `lay`.
 - Pairing, leaving, players who act at once or at the last moment, the limits on waiting and on silence, the longest line, and shutting down.
 - On real sockets, 200 games at a time, turns that run out during a flood, twenty games against the master beside one between people, and a server that's full of players, of computers or of floods.
 
