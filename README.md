@@ -79,8 +79,8 @@ The game:
 
 The clock:
 - The plumber is given a whole turn when a game starts, and so is the next player when a move is accepted and the game goes on. The other player's clock is stopped then, and both are when the game ends.
-- Nothing that a player types in a game changes anyone's clock, apart from a move that's accepted.
-- Only the player to move can run out of time, and no line is read as doing so. Checking a clock before its deadline ends no game or wait, and tells nobody else anything.
+- Nothing that a player types in a game changes anyone's clock, unless it's a move that's accepted, or they leave.
+- Only the player to move can run out of time, and nothing that's typed is taken as running out. Before its deadline, a clock ends no game or wait, and nobody else hears its warning.
 
 Tries:
 - A try in a game changes no game, seat or clock, and nothing is queued for anyone else, whether a person or the computer.
@@ -89,10 +89,11 @@ Tries:
 
 Secrets:
 - Until the game ends, a player's view of it has none of the rival's unfinished jobs.
-- Whatever either player types, the screens, news and refusals that are queued for a player are the same whichever of the rival's unfinished fixtures are jobs. That's so for as long as the game would still be going with either set of jobs. Nobody but the two players is told of a move.
+- Whatever you or your rival types, the screens, news and refusals that are queued for you don't depend on which of your rival's unfinished fixtures are jobs.
+- Nobody but the two players is told of a move.
 
 The computer:
-- It's given its own seat's view, and its move depends on nothing but that and its level. So it's the same move whichever of your unfinished fixtures are jobs, for as long as the game would still be going with either set.
+- It's given its own seat's view, and its move depends on nothing but that and its level. So its move doesn't depend on which of your unfinished fixtures are jobs.
 - It never resigns. On its turn, the move that it chooses is one that the game accepts. Its piece is checked against the wall on every move.
 - The apprentice passes exactly when it has no open job. The master passes if that wins the game, and otherwise lays a piece if it has an open job. That a piece was found for an open job is checked on every move.
 - Its move does nothing unless its own clock is running and has time left. An accepted move stops that clock, and changes no other game.
@@ -102,7 +103,9 @@ The computer:
 - They cover calls that return, and don't rule out a panic or a search that never ends.
 - The rules of play are proved of the game. That a typed line reaches it as the right move or try, that a screen says what the game holds, and that a blocked piece is given the true reason, are only tested.
 - The clock is proved a step at a time, for whatever time each step is given. That this is the real time, that clocks are checked promptly and not during a shutdown, that people outside a game leave its clock alone, and when the warning comes, are only tested.
-- Secrecy is proved a line at a time, for two players who are seated as rivals, as they're proved to be when their game starts. That other people's commands leave that game alone, and that what's queued goes out on the right connection, are only tested. So is the deal's even choice of jobs. The time that a move takes does depend on the rival's jobs, as NOTES.md says.
+- Nothing proves that a move which is sent in time is read in time. With short turns, a crowd that starts games all at once can make a prompt player lose on time, as REVIEWS.md shows.
+- Secrecy, from a person or from the computer, doesn't cover whether the game ends. If it goes on when none of your jobs is open, you know that your rival has an open one.
+- Secrecy is proved a typed line at a time, for two players who are seated as rivals, as they're proved to be when their game starts. That proof leaves out what you're sent when the computer moves, and the one-minute warning. That other people's commands leave your game alone, that what's queued goes out on the right connection, and that the deal picks jobs evenly, are only tested. The time that a move takes does depend on the rival's jobs, as NOTES.md says.
 - That the computer moves at all, that the move which it chose is the one that's played, that its clock only runs on its own turn, and that each game gets a new computer, are only tested.
 
 ## What's only tested
