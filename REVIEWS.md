@@ -29,3 +29,38 @@ Longer turns take a bigger crowd: 5,000 connections did it to a 10-second turn, 
 - The ten-minute limits in real time, for visitors, waiters and players whose game had ended. On a full server, players who were quiet or in the middle of a line kept their games for over 20 minutes.
 - Steady floods of `try`, `solo`, `join`, `resign` and empty lines, from 1 to 2,000 connections. Other people's moves were answered within 0.07 s, and their clocks kept time.
 - 14,936 games at once, and then a shutdown, in which everyone got the goodbye. Memory stayed level over 80,000 games on the same two connections, and over 30,000 connections that were cut while the master was to move.
+
+## 2027-01-08, a second review, at a518bf4
+One small bug, in taking turns with the computer. The code hasn't changed since the review above, so its bug and its gaps still stand.
+
+### Bug: a move that's typed before the computer has moved is sometimes laid, and sometimes refused
+Input:
+1. Start the server with `--seed 1`, connect, type `solo`, and wait for `Your turn.`
+2. Send the two lines `J1 J4` and `J1 G1` in one write, as a script or a paste might.
+
+The right answer to the second line is `Sorry, it's the electrician's turn.`, with nothing laid. It was sent before the computer could have moved, and NOTES.md says, "A move that I type before the computer has made its own is out of turn".
+
+The program answered `You laid pipe from J1 to J4.`, `The electrician laid wire from J7 to J4.` and then `You laid pipe from J1 to G1.` So the plumber spent a turn, and a hole in stud H, on a wall that they hadn't seen. The same input gives a different game from one run to the next:
+
+| The server | The second piece was laid |
+|-|-|
+| In its first game | 40 times in 40 |
+| Otherwise idle, over many games | once in 2,000 |
+| While three scripts play the apprentice nonstop | 570 times in 600 |
+| The same, but I play the master | 3 times in 100 |
+
+The harm is small, since the turns still alternated, and the piece was a legal one.
+
+### A gap, for the owner to decide
+- A beaten player can still stall for hours, and wins if the leader gives up. With `--seed 1`, play README.md's seven moves, and then `G7 E7`, `P4 R4`, `E7 E4`, `R4 R6`, `E4 E1`, `R6 S6` and `E1 F1`. The plumber leads 7 to 0, and the electrician can score 2 at most. While the plumber passed, the electrician left F2 open and laid 93 useless pieces. At 300 seconds a turn that's nearly eight hours, in which the plumber has to answer each one in time. When the plumber quit, the electrician read `You win.` This breaks no written rule, but it's what the clock was meant to stop.
+
+### What I tried, and found right
+- 4,920 games against both levels, of up to 101 turns each, in which I sprawled over the wall or used up its holes. The computer never panicked or stalled, and its slowest move took 0.05 s.
+- The slowest of those games, twenty at once. Each move came within 0.14 s, or 0.4 s on one core, and all twenty were sent the same bytes. They also ran to the end on full servers of 16 MB and 64 MB.
+- 200 clients that start the master and resign, over and over. Another player's master still moved within 0.61 s. With 2,000 masters at once and 2-second turns, 1,159 lost on time, as the rules allow, and every game ended.
+- A winning move followed at once by `quit`, a close or a reset. It counted, unless it was queued behind 40 `look`s that the client closed without reading, which is a lost connection.
+- Pausing the server past a turn's deadline. All 20 moves that had been sent in time counted.
+- SIGTERM and SIGINT just as 1,000 games against the master began, with a goodbye for everyone and no result. Restarting at once on the same port, also after a kill.
+- Newcomers from 100 addresses, to a server that was flooded and had no room in its memory or file descriptors. All were told that it's full, and a player in the middle of a line kept their game.
+- 12,000 unseeded deals over three runs. No wall came twice, and a fixture's place didn't hint at whether it's a job.
+- First lines that resemble HTTP or TLS, such as `JOIN /attic`. Memory stayed level over 32,000 solo games and 200,000 room names on one connection.
