@@ -1,11 +1,8 @@
-// Plays whole games on the built server, while it's under load. PROGRAM is the server's path, and
-// PORT is a free port.
-import error
+// Plays whole games on the built server, while it's under load.
 import exec
 import net
-import settings
 import tasks
-import unix
+import ./client { Duel, invitation, read_turn, read_until, start_game, visit, with_server }
 
 const game_count = 200
 const stalled_game_count = 10
@@ -28,10 +25,6 @@ const rounds: List<(Text, Text)> = [
   ("pass", "E2 F2"),
 ]
 
-const invitation = "to start a game.\n"
-
-type Duel { plumber: net.Conn, electrician: net.Conn }
-
 fn main() {
   with_server([], play_beside_a_flood)
   for line in ["rules\n", "try J1 G1\n"] {
@@ -49,35 +42,12 @@ fn main() {
   }
 }
 
-fn with_server(
-  variables: [exec.EnvVar],
-  options: [Text] = [],
-  seed: Int = 1,
-  scenario: fn(net.Port) fails error.Error,
-) {
-  program = Env.get("PROGRAM") else panic("PROGRAM isn't set")
-  port = settings.port("PORT") else panic("PORT isn't set")
-  command =
-    exec.any_program(program, ["--listen", "127.0.0.1:{port}", "--seed", "{seed}"] + options)
-  start = exec.Start { output: :pipe, error: :inherit, settings: variables }
-  :started(server) = exec.start(command, start) else panic("the server didn't start")
-  if Exec.stream(server, :output)?.next() is none { panic("the server didn't start") }
-
-  scenario(port)
-
-  // On Windows, :term is a kill.
-  stopped = exec.stop(server, :term, 10s)
-  if stopped is not :exited(0) and Process.system() is not :windows {
-    panic("the server didn't stop cleanly")
-  }
-}
-
 fn play_beside_a_flood(port: net.Port) {
   flooder = net.connect("127.0.0.1", port)
   flooder.add("rules\n".repeat(10_000))
   _ = tasks.map_index(game_count, number => {
     duel = start_game(port, number) else panic("the server is full")
-    duel.play_to_the_end()
+    play_to_the_end(duel)
   })
 }
 
@@ -108,7 +78,7 @@ fn play_every_game_that_fits(port: net.Port) {
   }
 
   if duels.size < 10 { panic("the server turned away games that it had room for") }
-  _ = tasks.map(duels, duel => duel.play_to_the_end())
+  _ = tasks.map(duels, duel => play_to_the_end(duel))
 }
 
 // Everyone else who gets in joins a game, repeats the line, and never reads.
@@ -121,7 +91,7 @@ fn play_while_floods_fill_the_server(port: net.Port, line: Str) {
   }
 
   _ = tasks.sleep(1s)  // Their replies pile up meanwhile.
-  duel.play_to_the_end()
+  play_to_the_end(duel)
 
   // If memory had run out, it would be luck that the players weren't the ones to be cut off.
   if flooders.any(flooder => Net.write_some(flooder, line) is :closed) {
@@ -136,7 +106,7 @@ fn play_beside_masters(port: net.Port) {
     () => for number in 0..10 {
       _ = tasks.sleep(100ms)
       duel = start_game(port, number) else panic("the server is full")
-      duel.play_to_the_end(patience: 250ms)
+      play_to_the_end(duel, patience: 250ms)
     },
     () => tasks.each_index(solo_count, _ => {
       repeat_against_the_master(port, expected) catch e { panic("a solo game failed: {e}") }
@@ -215,38 +185,16 @@ fn repeat_rivals_move(heard: [u8], player: net.Conn) {
   }
 }
 
-// Returns none if the server is full.
-fn visit(port: net.Port) -> net.Conn? {
-  visitor = net.connect("127.0.0.1", port)
-  if read_until(visitor, ".\n").starts_with("The server is full.") { return none }
-
-  // Until a visitor has typed something, a newcomer may take their place.
-  visitor.add("look\n")
-  _ = read_until(visitor, invitation)
-  visitor
-}
-
-// Returns none if the server is full.
-fn start_game(port: net.Port, number: Int) -> Duel? {
-  join = "join {number.zero_pad(1000)}\n"  // nearly the longest line allowed
-  plumber = try visit(port)
-  plumber.add(join)
-  _ = read_until(plumber, "Waiting for someone to join you.\n")
-  electrician = try visit(port)
-  electrician.add(join)
-  Duel { plumber, electrician }
-}
-
-fn Duel.play_to_the_end(self, patience: Duration = 60s) {
+fn play_to_the_end(duel: Duel, patience: Duration = 60s) {
   for (pipe, wire) in rounds {
-    _ = read_until(@plumber, "Your turn.\n", patience)
-    @plumber.add("{pipe}\n")
-    _ = read_until(@electrician, "Your turn.\n", patience)
-    @electrician.add("{wire}\r\n")
+    _ = read_until(duel.plumber, "Your turn.\n", patience)
+    duel.plumber.add("{pipe}\n")
+    _ = read_until(duel.electrician, "Your turn.\n", patience)
+    duel.electrician.add("{wire}\r\n")
   }
 
-  expect_result(@plumber, "you 7, the electrician 2", "You win.")
-  expect_result(@electrician, "you 2, the plumber 7", "The plumber wins.")
+  expect_result(duel.plumber, "you 7, the electrician 2", "You win.")
+  expect_result(duel.electrician, "you 2, the plumber 7", "The plumber wins.")
 }
 
 fn expect_result(player: net.Conn, score: Str, verdict: Str) {
@@ -254,24 +202,4 @@ fn expect_result(player: net.Conn, score: Str, verdict: Str) {
   if not screen.contains("Score: {score}.\nGame over: every job is done or lost.\n{verdict}\n") {
     panic("the game had the wrong result")
   }
-}
-
-fn read_until(player: net.Conn, ending: Str, patience: Duration = 60s) -> List<u8> {
-  read_until_any(player, [ending], patience)
-}
-
-// Reads until it's the player's turn, or the game is over.
-fn read_turn(player: net.Conn, patience: Duration = 60s) -> List<u8> {
-  read_until_any(player, ["Your turn.\n", invitation], patience)
-}
-
-fn read_until_any(player: net.Conn, endings: [Str], patience: Duration) -> List<u8> {
-  start = Clock.monotonic()
-  var received = List<u8>()
-  while not endings.any(ending => received.ends_with(ending)) {
-    received.extend(tasks.limit_waits(60s, () => player.next()) else panic("the server went quiet"))
-  }
-
-  if Clock.monotonic() - start > patience { panic("the server answered too slowly") }
-  received
 }
