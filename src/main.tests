@@ -1114,3 +1114,117 @@ test "a try that races the rival's move is either out of turn, or made on the ne
     expect bob.ends_with(tried) != bob.starts_with("Sorry, it's the plumber's turn.\n")
   })
 }
+
+// A time in a two-second turn, which leaves a line long enough to arrive.
+type Millis = Int where 5 <= it <= 1990
+type Spell = Int where 0 <= it <= 3000
+type Few = Int where 0 <= it <= 3
+
+// From `start` milliseconds into a turn, other people's work keeps the server busy for a few spells
+// of `length` milliseconds. Its other tasks only run between those.
+data HoldUp { start: Millis, length: Spell, spells: Few }
+
+fn HoldUp.run(self) {
+  _ = tasks.sleep(@start * 1ms)
+  for _ in 0..@spells {
+    sim.block_core(@length * 1ms)
+    _ = tasks.sleep(0s)
+  }
+}
+
+// The scenario is given the start of the mover's first turn, and the mover's name and their
+// rival's.
+fn with_held_up_turn(mover: Trade, hold_up: HoldUp, scenario: fn(Checkpoint, Str, Str)) {
+  setup_time = 10s
+  launch = checkpoint()
+  sim.set_max_delay(0s)
+  scenarios.run(
+    () => {
+      tasks.cancel_when(
+        () => serve(cli.read<Options>("test").listen, deal.from_seed(1), 2),
+        () => {
+          _ = tasks.sleep(setup_time)
+          hold_up.run()
+          _ = tasks.sleep(forever)
+        },
+      )
+
+      0
+    },
+    settings: arguments,
+    () => {
+      _ = send("ann", "join\n")
+      _ = receive("bob")
+      wait_until(setup_time - 1s, launch)
+      if mover is :electrician { _ = send("bob", "join\n") }
+      wait_until(setup_time, launch)
+      start = checkpoint()
+      (name, rival, line) = if mover is :plumber {
+        ("ann", "bob", "join\n")
+      } else {
+        ("bob", "ann", "pass\n")
+      }
+
+      _ = write_bytes(rival, line, 0s)
+      scenario(start, name, rival)
+    },
+  )
+}
+
+fn send_at(elapsed: Duration, start: Checkpoint, connection: Str, text: Str) -> Text {
+  if elapsed > time_since(start) { wait_until(elapsed, start) }
+  write_bytes(connection, text, 0s).bytes().utf8_lossy()
+}
+
+fn receive_last_screen(connection: Str) -> Text {
+  write_bytes_until(connection, "", 1m, reply => reply.bytes().contains(invitation))
+    .bytes()
+    .utf8_lossy()
+}
+
+test "a move that arrives in its turn counts, however the server is held up" (
+  mover: Trade,
+  is_pass: Bool,
+  hold_up: HoldUp,
+  sent_at: Millis,
+  bytes_typed_early: Few,
+  rivals_lines: Few,
+) with scenarios {
+  piece = if mover is :plumber { "J1 J2" } else { "J7 J6" }
+  line = "{(if is_pass { "pass" } else { piece }).pad_end(each(0, 1024))}\r\n"
+  with_held_up_turn(mover, hold_up, (start, name, rival) => {
+    _ = send_at(0s, start, name, line[..bytes_typed_early])
+    var rival_heard = send_at(0s, start, rival, "look\n".repeat(rivals_lines))
+    var heard = send_at(sent_at * 1ms, start, name, line[bytes_typed_early..])
+    heard.add(receive_last_screen(name))
+    rival_heard.add(receive_last_screen(rival))
+
+    news = if is_pass { "passed." } else { "laid {mover.material}" }
+    expect heard.contains("You {news}") and rival_heard.contains("The {mover} {news}")
+    expect not (heard + rival_heard).contains("the {mover} ran out of time")
+  })
+}
+
+type Stall = look | try_piece | blocked_piece | typo
+
+test "a player who sends no move loses on time, however the server is held up" (
+  mover: Trade,
+  hold_up: HoldUp,
+  sent_at: Millis,
+  stall: Stall,
+) with scenarios {
+  line = match stall {
+    :look => "look\n"
+    :try_piece => "try {mover.hub} J4\n"
+    :blocked_piece => "A1 B1\n"
+    :typo => "qiut\n"
+  }
+
+  with_held_up_turn(mover, hold_up, (start, name, rival) => {
+    // The last line is never finished, and 50 screens are more than the connection holds unread.
+    heard = send_at(sent_at * 1ms, start, name, line.repeat(each(0, 1, 50)) + "pass")
+    expect receive_last_screen(rival).ends_with(out_of_time(mover, "You win."))
+    expect 2s <= time_since(start) <= 2.5s + hold_up.spells * hold_up.length * 1ms
+    expect (heard + receive_last_screen(name)).count("Game over") == 1
+  })
+}
