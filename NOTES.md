@@ -20,6 +20,7 @@
 14. A try changes nothing: the game goes on exactly as if I hadn't typed it.
 15. My rival, whether a person or the computer, is told nothing of a try.
 16. A try is truthful: if I lay that piece in the same turn, it's accepted, and the pipes, wires, holes, my jobs and the score are as I was shown.
+17. Nothing that other people send makes me lose on time when my move arrived in time.
 
 ## Other rules that a player would notice
 - The outer studs bear two holes each, and the inner ones two or three.
@@ -37,7 +38,8 @@
 - Resigning, running out of time or losing the connection loses the game, whatever the score. There's no way to reconnect. Once the server is shutting down, a connection that ends or time that runs out decides nothing.
 - A turn lasts 300 seconds, or from 2 to 3600 as `--turn-seconds` says, and a game's first screen gives the length. It starts when the game does, or when the move before it is accepted. Nothing else restarts or pauses it, and unused time isn't carried over.
 - If turns are longer than 60 seconds, the player to move, and nobody else, is warned once when 60 remain.
-- When time runs out, both players are sent the last screen within a second, and stay connected. A move at the last moment either counts, and that turn doesn't run out, or is too late and changes nothing.
+- A legal piece or pass that reaches the server in my turn counts, however late it's answered, unless it's queued behind unanswered lines of my own. Once my time is up, one more line of mine is read, if it has arrived and I'm not too far behind with my reading to be answered. The same goes for the end of a wait.
+- When time runs out, both players are sent the last screen within a second, unless the server is overloaded, and stay connected. A move at the last moment either counts, and that turn doesn't run out, or is too late and changes nothing.
 - Someone who is waiting to be joined is disconnected ten minutes after their last whole line, and their room is then empty.
 - Nobody in a game is disconnected for being quiet, or for stalling in the middle of a line. Anyone who is neither playing nor waiting is, ten minutes after their last line or the end of their game, whichever is later, or after stalling for that long in the middle of a line.
 - A connection ends once the server has been unable to send it anything for a minute. That loses the game, even with time left in the turn. It takes a flood of the player's own commands to get there, so a rival can't cause it.

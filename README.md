@@ -47,7 +47,7 @@ Each player connects from a UTF-8 terminal with a line-by-line client, such as `
 
 On your turn you may try as many pieces as you like. Each starts from the real wall, your rival isn't told, and your clock keeps running. A try never says whether its piece would end the game, since that depends on your rival's secret jobs.
 
-A turn lasts 300 seconds, and `--turn-seconds N` sets another length, from 2 to 3600. A player whose time runs out loses, whatever the score. If turns are longer than a minute, they're warned when one is left.
+A turn lasts 300 seconds, and `--turn-seconds N` sets another length, from 2 to 3600. A player whose time runs out loses, whatever the score. If turns are longer than a minute, they're warned when one is left. A move that reaches the server in time counts, however busy the server is, unless it's queued behind lines of your own whose answers haven't reached you. A busy server can't tell just when a line came, so it may also accept one that was late, and may be slow to announce that time ran out.
 
 Someone who is waiting to be joined is disconnected ten minutes after their last line. A client that keeps typing can still hold a place for as long as it likes.
 
@@ -103,7 +103,7 @@ The computer:
 - They cover calls that return, and don't rule out a panic or a search that never ends.
 - The rules of play are proved of the game. That a typed line reaches it as the right move or try, that a screen says what the game holds, and that a blocked piece is given the true reason, are only tested.
 - The clock is proved a step at a time, for whatever time each step is given. That this is the real time, that clocks are checked promptly and not during a shutdown, that people outside a game leave its clock alone, and when the warning comes, are only tested.
-- Nothing proves that a move which is sent in time is read in time. With short turns, a crowd that starts games all at once can make a prompt player lose on time, as REVIEWS.md shows.
+- That a move which arrives in time is read before its clock is checked is only tested.
 - Secrecy, from a person or from the computer, doesn't cover whether the game ends. If it goes on when none of your jobs is open, you know that your rival has an open one.
 - Secrecy is proved a typed line at a time, for two players who are seated as rivals, as they're proved to be when their game starts. That proof leaves out what you're sent when the computer moves, and the one-minute warning. That other people's commands leave your game alone, that what's queued goes out on the right connection, and that the deal picks jobs evenly, are only tested. The time that a move takes does depend on the rival's jobs, as NOTES.md says.
 - That the computer moves at all, that the move which it chose is the one that's played, that its clock only runs on its own turn, and that each game gets a new computer, are only tested.
@@ -116,7 +116,8 @@ The computer:
 - The apprentice's count of pieces, against a second way of counting, and against every series of up to two pieces. The master's blocking, guarding and strength.
 - Reading commands, a piece's shape, and drawing and wording a view, including the last screen and a try's. That `try` is refused in the same words as `lay`.
 - Pairing, leaving, players who act at once or at the last moment, the limits on waiting and on silence, the longest line, and shutting down.
-- On real sockets, 200 games at a time, turns that run out during a flood, twenty games against the master beside one between people, and a server that's full of players, of computers or of floods.
+- Turns on a server that's held up at random times: a move that arrives in time counts, and no other line saves its player.
+- On real sockets, 200 games at a time, turns that run out during a flood, moves and stalls while 1,000 others start games (or 3,000, in slow/), twenty games against the master beside one between people, and a server that's full of players, of computers or of floods.
 
 Indexes, ranges and the lobby's lookups are checked at run time. If one fails, that command is undone and its connection ends. A check that fails on the computer's move ends its rival's connection.
 
@@ -126,5 +127,5 @@ In src/, from the bottom up:
 - `path`, `route` and `job` decide whether a job is done or lost.
 - `deal` and `game` run one duel, and `drawing` and `report` show it to a player.
 - `computer` chooses a move, by asking `apprentice` or `master`. The master tries its ideas on a `sketch`, which is a fast copy of the wall that's made of `spots`.
-- `command`, `lobby`, `talk` and `main` are the server. The lobby holds the timers, and each connection has a second task in `talk` that checks its player's. A third runs any computer that they're playing, which thinks on a helper thread.
+- `command`, `lobby`, `talk` and `main` are the server. The lobby holds the timers. In `talk`, the task that reads a player's lines also checks their timer, unless their connection is full. A second wakes it for that, and a third runs any computer that they're playing, which thinks on a helper thread.
 - proofs/ has their lemmas. The proof of secrecy runs through its `secrecy`, `outbox`, `lobby` and `talk`, in that order.

@@ -434,7 +434,7 @@ pub fn Lobby.check_timer(edit self, edit tx: Tx, id: PlayerId, now: MonotonicTim
       :playing(_) => @play(edit tx, id, :time_out, now)
     }
   } else if timer.warning is some(due) and now >= due {
-    @timers.at_to_edit(id).warning = none
+    @set_timer(edit tx, id, Timer { deadline: timer.deadline })
     @tell(edit tx, id, one_minute_left)
   }
 }

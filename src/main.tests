@@ -1132,10 +1132,9 @@ fn HoldUp.run(self) {
   }
 }
 
-// The scenario is given the start of the mover's first turn, and the mover's name and their
-// rival's.
-fn with_held_up_turn(mover: Trade, hold_up: HoldUp, scenario: fn(Checkpoint, Str, Str)) {
-  setup_time = 10s
+// The hold-up's time counts from `lead_time` after the server's launch, which the scenario is
+// given.
+fn with_hold_up(hold_up: HoldUp, lead_time: Duration, scenario: fn(Checkpoint)) {
   launch = checkpoint()
   sim.set_max_delay(0s)
   scenarios.run(
@@ -1143,7 +1142,7 @@ fn with_held_up_turn(mover: Trade, hold_up: HoldUp, scenario: fn(Checkpoint, Str
       tasks.cancel_when(
         () => serve(cli.read<Options>("test").listen, deal.from_seed(1), 2),
         () => {
-          _ = tasks.sleep(setup_time)
+          _ = tasks.sleep(lead_time)
           hold_up.run()
           _ = tasks.sleep(forever)
         },
@@ -1152,23 +1151,28 @@ fn with_held_up_turn(mover: Trade, hold_up: HoldUp, scenario: fn(Checkpoint, Str
       0
     },
     settings: arguments,
-    () => {
-      _ = send("ann", "join\n")
-      _ = receive("bob")
-      wait_until(setup_time - 1s, launch)
-      if mover is :electrician { _ = send("bob", "join\n") }
-      wait_until(setup_time, launch)
-      start = checkpoint()
-      (name, rival, line) = if mover is :plumber {
-        ("ann", "bob", "join\n")
-      } else {
-        ("bob", "ann", "pass\n")
-      }
-
-      _ = write_bytes(rival, line, 0s)
-      scenario(start, name, rival)
-    },
+    () => scenario(launch),
   )
+}
+
+// The scenario is given the start of the mover's first turn, the mover's name and their rival's.
+fn with_held_up_turn(mover: Trade, hold_up: HoldUp, scenario: fn(Checkpoint, Str, Str)) {
+  (name, rival, line) = if mover is :plumber {
+    ("ann", "bob", "join\n")
+  } else {
+    ("bob", "ann", "pass\n")
+  }
+
+  with_hold_up(hold_up, 10s, launch => {
+    _ = send("ann", "join\n")
+    _ = receive("bob")
+    wait_until(9s, launch)
+    if mover is :electrician { _ = send("bob", "join\n") }
+    wait_until(10s, launch)
+    start = checkpoint()
+    _ = write_bytes(rival, line, 0s)
+    scenario(start, name, rival)
+  })
 }
 
 fn send_at(elapsed: Duration, start: Checkpoint, connection: Str, text: Str) -> Text {
@@ -1226,5 +1230,15 @@ test "a player who sends no move loses on time, however the server is held up" (
     expect receive_last_screen(rival).ends_with(out_of_time(mover, "You win."))
     expect 2s <= time_since(start) <= 2.5s + hold_up.spells * hold_up.length * 1ms
     expect (heard + receive_last_screen(name)).count("Game over") == 1
+  })
+}
+
+test "a line that arrives in time keeps a wait, though the server is held up" with scenarios {
+  with_hold_up(HoldUp { start: 5, length: 3000, spells: 3 }, 10m, launch => {
+    wait_until(2s, launch)
+    _ = send("ann", "join\n")
+    wait_until(10m + 1s, launch)
+    reply = write_bytes("ann", "look\n", 1m)
+    expect reply.bytes() == "Waiting for someone to join you.\n" and not reply.is_closed()
   })
 }

@@ -12,7 +12,8 @@ import ./lobby { Lobby, PlayerId, Prompt, Shared }
 part proofs/talk
 
 const max_line_size = 1024
-const patience = 10m  // long enough to read the rules
+const max_unsent = 16 << 10  // Replies to lines that came together are sent together, up to this.
+const patience = 10m         // long enough to read the rules
 const help: Str = embed "help.txt"
 const rules: Str = embed "rules.txt"
 const greeting = """
@@ -44,12 +45,24 @@ pub fn handle_connection(edit connection: listener.Connection) {
   tasks.cancel_when(
     () => converse(edit connection, presence.id),
     () => {
-      _ = tasks.all(() => keep_time(presence.id), () => run_computers(presence.id))
+      _ = tasks.all(() => ring_alarms(presence.id), () => run_computers(presence.id))
     },
   )
 }
 
-// This has a task of its own, since converse can be stuck sending to a client that doesn't read.
+// Only wakes converse, since a turn mustn't run out while its move is waiting to be read.
+fn ring_alarms(id: PlayerId) {
+  while not tasks.is_canceled() {
+    if next_alarm(id) is some(due) and Clock.monotonic() >= due {
+      lobby.output_signal(id).wake_all()
+      wait_for_new_alarm(id, forever)
+    } else {
+      wait_for_alarm(id)
+    }
+  }
+}
+
+// Runs the clock of a player who has no line to wait for: a computer, or someone who isn't reading.
 fn keep_time(id: PlayerId) {
   while not tasks.is_canceled() {
     // Time that runs out during a shutdown decides nothing. Returning would end the connection.
@@ -62,13 +75,26 @@ fn keep_time(id: PlayerId) {
   }
 }
 
+fn next_alarm(id: PlayerId) -> MonotonicTime? {
+  shared_state.read(Shared, state => state.next_alarm(id))
+}
+
+// Time that runs out during a shutdown decides nothing.
+fn is_alarm_due(id: PlayerId, time: MonotonicTime) -> Bool {
+  next_alarm(id) is some(due) and time >= due and not listener.is_draining()
+}
+
 // Returns early if the player gets a new timer.
 fn wait_for_alarm(id: PlayerId) {
-  alarm = shared_state.read(Shared, state => state.next_alarm(id))
-  _ = lobby.timer_signal(id).wait_until(
-    if alarm is some(due) { due - Clock.monotonic() } else { forever },
-    () => shared_state.read(Shared, state => state.next_alarm(id) != alarm),
+  wait_for_new_alarm(
+    id,
+    if next_alarm(id) is some(due) { due - Clock.monotonic() } else { forever },
   )
+}
+
+fn wait_for_new_alarm(id: PlayerId, timeout: Duration) {
+  alarm = next_alarm(id)
+  _ = lobby.timer_signal(id).wait_until(timeout, () => next_alarm(id) != alarm)
 }
 
 // Runs each computer that the player takes on, until its game ends.
@@ -102,23 +128,65 @@ fn prompt_for(id: PlayerId) -> Prompt? {
 }
 
 fn converse(edit connection: listener.Connection, id: PlayerId) {
-  connection.send(greeting)
+  send(edit connection, id, greeting)
 
-  var is_staying = true
+  var is_staying = true, unsent = ""
   while is_staying {
-    typed = next_line(edit connection, id)
+    // The timer goes by the time before looking for a line, however long the server is then held
+    // up. So a line that came in time is obeyed first, and a flood only gets that one line.
+    looked_at = Clock.monotonic()
+    typed = next_line(edit connection, id, looked_at)
+    is_due = is_alarm_due(id, looked_at)
     is_staying = shared_state.change(Shared, (state, tx) => {
       if state.is_dismissed(id) { return false }
-      line = typed else return true
-      obey(edit state, edit tx, id, line, Clock.monotonic())
+      if typed is some(line) and not obey(edit state, edit tx, id, line, Clock.monotonic()) {
+        return false
+      }
+
+      if is_due { state.check_timer(edit tx, id, looked_at) }
+      not state.is_dismissed(id)
     })
 
-    connection.send(shared_state.change(Shared, (state, _) => state.take_output(id)))
+    unsent.add(shared_state.change(Shared, (state, _) => state.take_output(id)))
+    if not is_staying or not has_next_line(connection) or unsent.size >= max_unsent {
+      send(edit connection, id, replace(edit unsent, ""))
+    }
   }
 }
 
-// Returns none if there's something to tell the player before they've typed a line.
-fn next_line(edit connection: listener.Connection, id: PlayerId) -> List<u8>? {
+fn has_next_line(connection: listener.Connection) -> Bool {
+  connection.buffered().first_items(max_line_size + 1).has('\n')
+}
+
+// A player's time runs out with their lines unread only if their connection is full. To know that,
+// this starts with a write that never waits, where connection.send may wait for a busy server too.
+fn send(edit connection: listener.Connection, id: PlayerId, text: [u8]) {
+  sent = if Net.write_some(connection.socket, text) is :sent(count) { count } else { 0 }
+  if sent == text.size { return }
+  tasks.cancel_when(
+    () => {
+      connection.send(text[sent..])
+      connection.flush()
+    },
+    () => keep_time(id),
+  )
+}
+
+// Buffers the input that has arrived, and returns false if it stopped at `limit` with more to come.
+fn read_ahead(edit connection: listener.Connection, limit: Int) -> Bool {
+  while Net.peek(connection.socket) is :has_input {
+    if connection.buffered_size() >= limit { return false }
+
+    // The lines before the end of the input still have to be obeyed.
+    connection.fill_buffer() catch :closed { break }
+  }
+
+  true
+}
+
+// Returns none if there's something to tell the player, or their alarm is due, before they've typed
+// a line. If it's due already, any line that has reached the server by `now` is returned.
+fn next_line(edit connection: listener.Connection, id: PlayerId, now: MonotonicTime) -> List<u8>? {
   connection.mark_idle()  // A shutdown doesn't wait for a connection that is between commands.
 
   // An idle player gets no more news. Their time counts from now, where read_line_or would count it
@@ -131,10 +199,12 @@ fn next_line(edit connection: listener.Connection, id: PlayerId) -> List<u8>? {
   // Only the lobby's timers limit a turn or a wait, even in the middle of a line. A read_timeout
   // would drop a player who had begun to type while their rival was thinking.
   connection.idle_timeout = forever
+  if is_alarm_due(id, now) { _ = read_ahead(edit connection, max_line_size + "\r\n".size) }
   connection.read_line_or(
     max_line_size,
     lobby.output_signal(id),
-    () => shared_state.read(Shared, state => state.has_output(id)),
+    () => shared_state.read(Shared, state => state.has_output(id))
+      or is_alarm_due(id, Clock.monotonic()),
   )
 }
 

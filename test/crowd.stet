@@ -4,21 +4,24 @@ import net
 import tasks
 import ./client { Duel, invitation, read_turn, read_until, start_game, visit, with_server }
 
-const crowd_size = 3000
 const two_second_turns: [Text] = ["--turn-seconds", "2"]
 
-fn main() {
-  with_crowd(lay_in_the_rush)
-  with_crowd(pass_in_the_rush)
-  with_crowd(stall_in_the_rush)
+// A thousand hold the server up for longer than a turn. slow/big_crowd.stet has three times as
+// many.
+fn main() { play_beside(1000) }
+
+pub fn play_beside(crowd_size: Int) {
+  with_crowd(crowd_size, lay_in_the_rush)
+  with_crowd(crowd_size, pass_in_the_rush)
+  with_crowd(crowd_size, stall_in_the_rush)
   with_server([], options: two_second_turns, look_nonstop)
 }
 
 // Both players have had their first screens. There's no seed, since a deal is what takes the time.
-fn with_crowd(scenario: fn(Duel, [net.Conn]) fails error.Error) {
+fn with_crowd(size: Int, scenario: fn(Duel, [net.Conn]) fails error.Error) {
   with_server([], options: two_second_turns, seed: none, port => {
     var crowd = List<net.Conn>()
-    for _ in 0..crowd_size { crowd.push(visit(port) else panic("the server is full")) }
+    for _ in 0..size { crowd.push(visit(port) else panic("the server is full")) }
     duel = start_game(port, 0) else panic("the server is full")
     _ = read_turn(duel.plumber)
     _ = read_until(duel.electrician, "Waiting for the plumber.\n")
