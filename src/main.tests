@@ -1242,3 +1242,69 @@ test "a line that arrives in time keeps a wait, though the server is held up" wi
     expect reply.bytes() == "Waiting for someone to join you.\n" and not reply.is_closed()
   })
 }
+
+const seven_more_moves: [Str] = ["G7 E7", "P4 R4", "E7 E4", "R4 R6", "E4 E1", "R6 S6", "E1 F1"]
+
+const ten_wires: [Str] = [
+  "J7 J6", "J6 I6", "I6 I5", "I5 I4", "I4 I3", "I3 I2", "I2 I1", "J6 K6", "K6 K5", "K5 J5",
+]
+
+const ten_free_turns = "Game over: ten free turns went by with no job finished.\n"
+
+// Expects the game to go on after each piece.
+fn answer_passes(passer: Str, layer: Str, pieces: [Str]) {
+  for piece in pieces {
+    _ = send(passer, "pass\n")
+    expect send(layer, "{piece}\n").contains("You laid")
+    expect receive(passer).ends_with("Your turn.\n")
+  }
+}
+
+test "ten free turns that finish no job end the game, and the leader wins" with scenarios {
+  with_turns_of(300s, () => {
+    _ = play_slowly(seven_moves + seven_more_moves, 3s)
+    answer_passes("ann", "bob", ten_wires[..9])
+    _ = send("ann", "pass\n")
+    _ = receive("bob")
+    expect send("bob", "A1 B1\n").starts_with("Sorry, one end has to be on your wire")
+    expect send("bob", "try K5 J5\n").ends_with(only_a_try)
+
+    bob = send("bob", "K5 J5\n")
+    ann = receive("ann")
+    expect ann.ends_with("Score: you 7, the electrician 0.\n{ten_free_turns}You win.\n{invitation}")
+    expect bob.ends_with("{ten_free_turns}The plumber wins.\n{invitation}")
+    expect ann.contains("The electrician's jobs: F2") and bob.contains("The plumber's jobs: M5")
+  })
+}
+
+test "free turns are counted afresh once the passer lays a piece" with scenarios {
+  with_turns_of(300s, () => {
+    _ = play_slowly(seven_moves + seven_more_moves, 3s)
+    answer_passes("ann", "bob", ten_wires[..9])
+    expect send("ann", "J1 K1\n").contains("You laid")
+    expect send("bob", "K5 J5\n").contains("You laid")
+    answer_passes("ann", "bob", ["E7 D7"])
+  })
+}
+
+test "free turns are counted afresh once a job is finished, even by the tenth" with scenarios {
+  with_turns_of(300s, () => {
+    _ = start_game("ann", "bob")
+    answer_passes("ann", "bob", ten_wires[..7] + ["I4 K4", "K4 M4", "M4 M3"])
+    expect send("ann", "look\n").contains("Score: you 0, the electrician 2.")
+    answer_passes("ann", "bob", ["J6 K6"])
+  })
+}
+
+test "the plumber has ten free turns too, and they may end in a draw" with scenarios {
+  with_turns_of(300s, () => {
+    _ = play_slowly(["J1 J2"], 3s)
+    answer_passes("bob", "ann", [
+      "J2 J3", "J3 J4", "J1 K1", "J1 I1", "J2 K2", "J2 I2", "J3 K3", "J3 I3", "J4 K4",
+    ])
+    _ = send("bob", "pass\n")
+    for screen in [send("ann", "J4 I4\n"), receive("bob")] {
+      expect screen.ends_with("{ten_free_turns}It's a draw.\n{invitation}")
+    }
+  })
+}
