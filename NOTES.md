@@ -21,6 +21,7 @@
 15. My rival, whether a person or the computer, is told nothing of a try.
 16. A try is truthful: if I lay that piece in the same turn, it's accepted, and the pipes, wires, holes, my jobs and the score are as I was shown.
 17. Nothing that other people send makes me lose on time when my move arrived in time.
+18. If I keep passing, my rival gets ten pieces at most before they finish a job or the game ends.
 
 ## Other rules that a player would notice
 - The outer studs bear two holes each, and the inner ones two or three.
@@ -33,6 +34,7 @@
 - Only its owner hears of a lost job, until the game ends.
 - The game ends once no job is open, so its going on may show that my rival has an open job.
 - The time that a move takes may depend on the jobs, since routes are only searched for those. README.md has to say so.
+- The count of free turns starts again when their player finishes a job, or when the player who was passing lays a piece. Tries and refused moves don't affect it. If the tenth also leaves no job open, the reason given is `every job is done or lost`.
 - Each job is judged by itself, so two may both be open when there's only a hole left for one.
 - A player with no open job still takes turns, and may block. A game in which nobody scores is a draw.
 - Resigning, running out of time or losing the connection loses the game, whatever the score. There's no way to reconnect. Once the server is shutting down, a connection that ends or time that runs out decides nothing.

@@ -47,6 +47,8 @@ Each player connects from a UTF-8 terminal with a line-by-line client, such as `
 
 On your turn you may try as many pieces as you like. Each starts from the real wall, your rival isn't told, and your clock keeps running. A try never says whether its piece would end the game, since that depends on your rival's secret jobs.
 
+A game ends when every job is done or lost, after two passes in a row, or after ten free turns: when a player has answered ten passes in a row with pieces, and none of those finished a job. The score then decides.
+
 A turn lasts 300 seconds, and `--turn-seconds N` sets another length, from 2 to 3600. A player whose time runs out loses, whatever the score. If turns are longer than a minute, they're warned when one is left. A move that reaches the server in time counts, however busy the server is, unless it's queued behind lines of your own whose answers haven't reached you. A busy server can't tell just when a line came, so it may also accept one that was late, and may be slow to announce that time ran out.
 
 Someone who is waiting to be joined is disconnected ten minutes after their last line. A client that keeps typing can still hold a place for as long as it likes.
@@ -74,7 +76,7 @@ Jobs:
 
 The game:
 - The plumber starts, and the players alternate. A move is refused exactly when the game is over, it's a piece or a pass out of turn, or the wall doesn't accept it. A refused move changes nothing.
-- The game ends exactly when someone resigns or runs out of time, no job is open, or two passes come in a row.
+- The game ends exactly when someone resigns or runs out of time, no job is open, two passes come in a row, or ten pieces in a row have each answered a pass and scored nothing.
 - Whoever resigns or runs out of time loses. Otherwise the higher score wins, and drawing level doesn't take the lead, so a tie goes to whoever got there first.
 
 The clock:

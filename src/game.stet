@@ -10,10 +10,12 @@ import ./work { Trade }
 
 part proofs/game, proofs/secrecy
 
+const max_free_turns = 10
+
 // Nobody can type :time_out. The server plays it for a player whose time is up.
 pub type Move = lay(Piece) | pass | resign | time_out
 pub type Refusal = game_over | not_your_turn | blocked(Obstacle)
-pub type Ending = no_open_jobs | both_passed | resigned(Trade) | timed_out(Trade)
+pub type Ending = no_open_jobs | both_passed | stalled | resigned(Trade) | timed_out(Trade)
 
 pub data TrackedJob { job: Job, status: Status }
 
@@ -22,6 +24,7 @@ pub type Game {
   jobs: List<TrackedJob>,
   turn: Trade = :plumber,
   passes_in_a_row: Size = 0,
+  free_turns: Size = 0,  // how many pieces in a row have answered a pass, and finished no job
   last_to_score: Trade? = none,
   resigned: Trade? = none,
   timed_out: Trade? = none,
@@ -62,7 +65,7 @@ fn track(jobs: [Job], wall: Wall) -> List<TrackedJob> {
 
 pub fn Game.new(dealt: Deal) -> Game {
   claim identical(result.wall, dealt.wall) and result.jobs.map(each => each.job) == dealt.jobs
-  claim result.turn is :plumber and result.passes_in_a_row == 0
+  claim result.turn is :plumber and result.passes_in_a_row == 0 and result.free_turns == 0
   claim result.resigned is none and result.timed_out is none
   claim if result.earned(:plumber) == result.earned(:electrician) { result.leader() is none }
 
@@ -90,18 +93,21 @@ spec fn Game.has_job_to_finish(self) -> Bool {
 spec fn Game.forfeiter(self) -> Trade? { @resigned else @timed_out }
 
 pub fn Game.ending(self) -> Ending? {
-  claim (result is none) == (@forfeiter() is none and @has_job_to_finish() and @passes_in_a_row < 2)
+  claim (result is none)
+    == (@forfeiter() is none and @has_job_to_finish() and @passes_in_a_row < 2 and @free_turns < 10)
 
   // The reason that's given is true.
   claim every trade: Trade { (result == :resigned(trade)) == (@resigned == trade) }
   claim every trade: Trade { (result == :timed_out(trade)) == (@timed_out == trade) }
   claim if result == :no_open_jobs { not @has_job_to_finish() }
   claim if result == :both_passed { @passes_in_a_row >= 2 }
+  claim if result == :stalled { @free_turns >= 10 and @has_job_to_finish() }
 
   if @resigned is some(trade) { return :resigned(trade) }
   if @timed_out is some(trade) { return :timed_out(trade) }
   if @jobs.all(each => each.status is not :open) { return :no_open_jobs }
-  if @passes_in_a_row >= 2 { :both_passed } else { none }
+  if @passes_in_a_row >= 2 { return :both_passed }
+  if @free_turns >= max_free_turns { :stalled } else { none }
 }
 
 // Who would win if the game ended now. A tie goes to whoever reached that score first, so there's
@@ -154,6 +160,18 @@ pub fn Game.play(edit self, trade: Trade, move: Move) fails Refusal {
     }
   }
 
+  // A piece that answers a pass and scores nothing is a free turn. Any other starts the count
+  // again.
+  claim if succeeds and move is :lay(_) {
+    if old @passes_in_a_row > 0 and @earned(trade) == (old self).earned(trade) {
+      @free_turns == old @free_turns + 1
+    } else {
+      @free_turns == 0
+    }
+  } else {
+    @free_turns == old @free_turns
+  }
+
   // Only the player to move can lose on time, and no other move makes them.
   claim if succeeds {
     if move is :time_out { @timed_out == old @turn } else { @timed_out is none }
@@ -179,7 +197,9 @@ pub fn Game.play(edit self, trade: Trade, move: Move) fails Refusal {
       wall = @wall.with_piece(trade, piece) catch obstacle { fail Refusal.blocked(obstacle) }
       jobs = track(@jobs.map(each => each.job), wall)
       proof only_the_mover_scores(@jobs, jobs, @wall, wall, trade, piece)
-      if score(jobs, trade) > score(@jobs, trade) { @last_to_score = trade }
+      has_scored = score(jobs, trade) > score(@jobs, trade)
+      if has_scored { @last_to_score = trade }
+      @free_turns = if @passes_in_a_row > 0 and not has_scored { @free_turns + 1 } else { 0 }
       @wall = wall
       @jobs = jobs
       @passes_in_a_row = 0

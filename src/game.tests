@@ -40,6 +40,18 @@ test "the game ends when no job is open, and the higher score wins" {
   expect view.score(:plumber) == 0 and view.score(:electrician) == 2
 }
 
+test "a tenth free turn that leaves no job open ends the game for that reason" {
+  var game = Game(Deal { wall: wall_with(), jobs: [sink()] })
+  wires = "J7-G7 G7-G6 J7-K7 K7-K6 K6-K5 K5-K4 K4-K3 K3-K2 K2-K1"
+  (last, ending) = each(("G6-H6", Ending.no_open_jobs), ("J7-J6", Ending.stalled))
+  for ends in "{wires} {last}".words() {
+    game.play(:plumber, :pass)
+    game.play(:electrician, :lay(piece(ends)))
+  }
+
+  expect game.ending() == ending
+}
+
 test "a tie goes to whoever reached the score first" {
   opening = "J1-G1 J7-M7 G1-F1 M7-N7 F1-F4 N7-N4"
   expect game_after("{opening} F4-F5 N4-N3").leader() == :plumber

@@ -78,6 +78,7 @@ test "a visitor can read the commands and the rules" with scenarios {
     expect send("ann", "rules\n").contains("never rises")
     expect send("ann", "help\n").contains("disconnected ten minutes after your last")
     expect send("ann", "rules\n").contains("If your time runs out, you lose")
+    expect send("ann", "rules\n").contains("ten free turns")
   })
 }
 
@@ -1249,6 +1250,10 @@ const ten_wires: [Str] = [
   "J7 J6", "J6 I6", "I6 I5", "I5 I4", "I4 I3", "I3 I2", "I2 I1", "J6 K6", "K6 K5", "K5 J5",
 ]
 
+const ten_pipes: [Str] = [
+  "J2 J3", "J3 J4", "J1 K1", "J1 I1", "J2 K2", "J2 I2", "J3 K3", "J3 I3", "J4 K4", "J4 I4",
+]
+
 const ten_free_turns = "Game over: ten free turns went by with no job finished.\n"
 
 // Expects the game to go on after each piece.
@@ -1299,12 +1304,22 @@ test "free turns are counted afresh once a job is finished, even by the tenth" w
 test "the plumber has ten free turns too, and they may end in a draw" with scenarios {
   with_turns_of(300s, () => {
     _ = play_slowly(["J1 J2"], 3s)
-    answer_passes("bob", "ann", [
-      "J2 J3", "J3 J4", "J1 K1", "J1 I1", "J2 K2", "J2 I2", "J3 K3", "J3 I3", "J4 K4",
-    ])
+    answer_passes("bob", "ann", ten_pipes[..9])
     _ = send("bob", "pass\n")
-    for screen in [send("ann", "J4 I4\n"), receive("bob")] {
+    for screen in [send("ann", "{ten_pipes[9]}\n"), receive("bob")] {
       expect screen.ends_with("{ten_free_turns}It's a draw.\n{invitation}")
     }
+  })
+}
+
+test "a player has ten free turns against the computer too" with scenarios {
+  jobs: List<Job> = [Job { trade: :plumber, fixture: spot("M5") }]  // With none, it only passes.
+  with_deal(Deal { ..deal.from_seed(1), jobs }, () => {
+    _ = send("ann", "solo\n")
+    for piece in ["J1 J2"] + ten_pipes[..9] {
+      expect send("ann", "{piece}\n").contains("The electrician passed.")
+    }
+
+    expect send("ann", "{ten_pipes[9]}\n").ends_with("{ten_free_turns}It's a draw.\n{invitation}")
   })
 }

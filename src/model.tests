@@ -168,7 +168,20 @@ fn History.ending(self) -> Ending? {
   if last.move is :resign { return :resigned(last.trade) }
   if last.move is :time_out { return :timed_out(last.trade) }
   if not last.statuses.has(:open) { return :no_open_jobs }
-  if @turns.last_items(2).count(turn => turn.move is :pass) == 2 { :both_passed } else { none }
+  if @turns.last_items(2).count(turn => turn.move is :pass) == 2 { return :both_passed }
+  if @is_stalled() { :stalled } else { none }
+}
+
+// Whether the last twenty turns were ten passes, each answered with a piece that finished no job.
+fn History.is_stalled(self) -> Bool {
+  turns = @turns.last_items(20)
+  turns.size == 20
+    and turns.chunks(2).all(
+      pair => pair[0].move is :pass
+        and pair[1].move is :lay(_)
+        and pair[0].statuses.count(each => each is :done)
+          == pair[1].statuses.count(each => each is :done)
+    )
 }
 
 // Whoever was first to have the best score, unless somebody resigned or ran out of time.
@@ -219,11 +232,13 @@ fn expect_try_agrees(history: History, duel: Game, tried: View) {
 }
 
 // The chances that each move is a useful piece, a pass or a forfeit. The rest are random pieces.
+// In a one-sided game, one trade mostly passes.
 table Style | useful: F64 | pass: F64 | forfeit: F64 {
   aimless   | 0.05        | 0.001     | 0.0
   eager     | 0.6         | 0.02      | 0.0
   restless  | 0.3         | 0.06      | 0.004
   stalling  | 0.6         | 0.02      | 0.02
+  one_sided | 0.05        | 0.0       | 0.0
 }
 
 // Plays a game to its end, and compares it with the model after every move.
@@ -238,6 +253,7 @@ fn play_against_model(seed: Int, style: Style) -> History {
     useful = if rng.chance(style.useful) { useful_piece(duel.view(trade)) } else { none }
     var move: Move = :lay(useful else random_piece(edit rng))
     if rng.chance(style.pass) { move = :pass }
+    if style is :one_sided and Int(trade) == seed % 2 and rng.chance(0.6) { move = :pass }
     if rng.chance(style.forfeit) {
       move = if style is :stalling { :time_out } else { :resign }
       if move is :resign and rng.chance(0.5) { trade = trade.rival() }
@@ -280,4 +296,9 @@ test "the games against the model end in every way" {
 
   stalled = List.filled_by(10, seed => play_against_model(seed, :stalling).ending())
   expect Trade.all.all(trade => stalled.has(:timed_out(trade)))
+
+  dragged_on = List
+    .filled_by(10, seed => play_against_model(seed, :one_sided))
+    .filter(history => history.ending() == :stalled)
+  expect Trade.all.all(trade => dragged_on.any(history => history.latest().trade == trade))
 }

@@ -99,6 +99,7 @@ fn why_it_ended(ending: Ending) -> Text {
   match ending {
     :no_open_jobs => "every job is done or lost"
     :both_passed => "both players passed"
+    :stalled => "ten free turns went by with no job finished"
     :resigned(trade) => "the {trade} walked off the job"
     :timed_out(trade) => "the {trade} ran out of time"
   }

@@ -12,8 +12,10 @@ Joints  A pipe has a joint wherever it turns or branches. No wire may be at a
         joint or anywhere beneath it (:), so no joint may be made above a wire.
 Losing  You're told when a job of yours has no legal route left. Your rival
         isn't, and only learns of a job when you finish it.
-Ending  The game ends when every job is done or lost, or after two passes in a
-        row. The higher score wins, and a tie goes to whoever got there first.
+Ending  The game ends when every job is done or lost, after two passes in a
+        row, or after ten free turns: when a player has answered ten passes in
+        a row with pieces, and none of those finished a job. The higher score
+        wins, and a tie goes to whoever got there first.
 Clock   Each turn has a time limit, which your first screen gives. Only a move
         that's accepted stops your clock, and unused time isn't carried over.
         If your time runs out, you lose, whatever the score.

@@ -18,6 +18,7 @@ pub spec fn Game.is_twin_of(self, other: Game, viewer: Trade) -> Bool {
     and identical(@wall, other.wall)
     and @turn == other.turn
     and @passes_in_a_row == other.passes_in_a_row
+    and @free_turns == other.free_turns
     and @leader() == other.leader()
 }
 
