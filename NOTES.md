@@ -1,7 +1,7 @@
 # Notes
 
 ## Open questions
-- What should a try show when laying that piece would end the game? The screen from `lay` would have my rival's jobs, and even its "Game over" would tell me that none of them is left open. Rule 6 forbids both, so here the try looks like any other, with no ending, no winner and none of my rival's unfinished jobs.
+None.
 
 ## Rules that must always hold
 1. No stud ever has more holes than its allowance.
@@ -58,4 +58,5 @@
 - When I've just passed, the master passes if that wins it the game, even on a tie. At any other time, it lays a piece if it has an open job. With none, it may block until I pass.
 - When I've just passed and the master has no open job, it passes too, and takes the draw or the loss if that doesn't win, since it can no longer score.
 - A try's news is worded as what would happen. It never says that I'm waiting, and its last two lines are `That was only a try, and nothing has been laid.` and `Your turn.`
+- A try of a piece that would end the game, for any reason, looks like any other. It shows no ending, no winner and none of my rival's unfinished jobs.
 - Whenever `lay` would be refused, `try` is refused in the same words. The exception is `try` followed by anything but two words, whose refusal gives `try J1 G1` as its example.

@@ -45,7 +45,7 @@ Each player connects from a UTF-8 terminal with a line-by-line client, such as `
 | `pass`, `resign`, `quit` | Skips a turn, gives up the game, or leaves |
 | `look`, `help`, `rules` | Shows the wall, the commands, or [the full rules](src/rules.txt) |
 
-On your turn you may try as many pieces as you like. Each starts from the real wall, your rival isn't told, and your clock keeps running. A try never says whether its piece would end the game, since that depends on your rival's secret jobs.
+On your turn you may try as many pieces as you like. Each starts from the real wall, your rival isn't told, and your clock keeps running. A try never says whether its piece would end the game, since that can depend on your rival's secret jobs.
 
 A game ends when every job is done or lost, after two passes in a row, or after ten free turns: when a player has answered ten passes in a row with pieces, and none of those finished a job. The score then decides.
 
