@@ -1323,3 +1323,34 @@ test "a player has ten free turns against the computer too" with scenarios {
     expect send("ann", "{ten_pipes[9]}\n").ends_with("{ten_free_turns}It's a draw.\n{invitation}")
   })
 }
+
+fn out_of_turn(mover: Trade) -> Text { "Sorry, it's the {mover}'s turn.\n" }
+
+test "moves that come with an accepted one are out of turn against the computer" with scenarios {
+  with_turns_of(300s, () => {
+    _ = send("ann", "solo\n")
+    heard =
+      simulate(only: [], () => send_and_listen("ann", "J1 J4\nlook\nJ1 G1\ntry J1 G1\npass\n"))
+    (before, rest) = heard.cut_text(out_of_turn(:electrician).repeat(3))
+    after = rest else panic("three lines weren't refused")
+    expect before.contains("You laid pipe from J1 to J4.")
+    expect after.contains("The electrician laid wire from J7 to J4.")
+    expect after.ends_with("Your turn.\n") and drawn_at(after, "G1") == " · "
+  })
+}
+
+test "a move that comes with a solo in which the computer starts is out of turn" with scenarios {
+  with_turns_of(300s, () => {
+    heard = simulate(only: [], () => send_and_listen("ann", "solo electrician\nJ7 J4\n"))
+    expect heard.contains("Waiting for the plumber.\n" + out_of_turn(:plumber))
+    expect heard.ends_with("Your turn.\n") and not heard.contains("laid wire")
+  })
+}
+
+test "a line that's finished after the computer's move is in turn" with scenarios {
+  with_turns_of(300s, () => {
+    _ = send("ann", "solo\n")
+    expect send("ann", "J1 J4\nJ1 G").contains("The electrician laid wire from J7 to J4.")
+    expect send("ann", "1\n").contains("You laid pipe from J1 to G1.")
+  })
+}
