@@ -1354,3 +1354,42 @@ test "a line that's finished after the computer's move is in turn" with scenario
     expect send("ann", "1\n").contains("You laid pipe from J1 to G1.")
   })
 }
+
+table TypedAhead | line: Str {
+  piece          | "J1 G1"
+  wire           | "J7 G7"
+  pass           | "pass"
+  try_piece      | "try J1 G1"
+}
+
+type Padding = Int where 0 <= it <= 120
+
+// Each move is behind some long lines. Enough of those fill the connection both ways.
+test "no move that comes with the line before the computer's turn is played after it" (
+  trade: Trade,
+  is_master: Bool,
+  moves: [(Padding, TypedAhead); 2],
+  unread_for: Millis,
+  spells: Few,
+) with scenarios {
+  solo = "solo {trade} {if is_master { "master" } else { "apprentice" }}\n"
+  var lines = if trade is :plumber { "{solo}J1 J4\n" } else { solo }
+  for (padding, move) in moves {
+    lines.add("{"look".pad_end(1000)}\n".repeat(padding) + "{move.line}\n")
+  }
+
+  with_hold_up(HoldUp { start: 5, length: 200, spells }, 10s, launch => {
+    _ = receive("ann")
+    var heard = send_at(10s, launch, "ann", lines)
+    wait(unread_for * 1ms)
+    heard.add(receive_last_screen("ann"))
+    expect heard.count(out_of_turn(trade.rival())) == moves.size
+    expect heard.count("You laid") == Int(trade is :plumber)
+    expect not heard.contains("You passed") and not heard.contains("You would")
+
+    // The computer moved once, within a second, and then the player's two seconds ran out.
+    expect heard.count("The {trade.rival()} laid") == 1
+    expect heard.contains(out_of_time(trade, "The {trade.rival()} wins."))
+    expect time_since(launch) <= 13s + spells * 200ms
+  })
+}
