@@ -22,6 +22,7 @@ None.
 16. A try is truthful: if I lay that piece in the same turn, it's accepted, and the pipes, wires, holes, my jobs and the score are as I was shown.
 17. Nothing that other people send makes me lose on time when my move arrived in time.
 18. If I keep passing, my rival gets ten pieces at most before they finish a job or the game ends.
+19. A move that I send together with my accepted one is never played after the computer's.
 
 ## Other rules that a player would notice
 - The outer studs bear two holes each, and the inner ones two or three.
@@ -50,7 +51,8 @@ None.
 - `solo` is refused in a game, as `join` is. Someone who was waiting leaves their room, and their wait is no longer timed. A mistyped `solo` starts a waiter's ten minutes again, as any line does.
 - The computer moves within a second, even with twenty games against the master going at once. Beside those, two people's moves are answered within a quarter of a second.
 - The computer has the same clock as a person. A move that it hasn't made by its deadline doesn't count.
-- A move that I type before the computer has made its own is out of turn, as it would be against a person.
+- A piece, pass or try that arrives before the computer's move is out of turn, as it would be against a person. A line counts from when it's finished. That's certain for one that comes with my accepted move, or with a `solo` in which the computer starts, and README.md gives the limits for others.
+- The computer puts off its move until such lines have been answered, but for a quarter of a second at most. Any that are left are refused after its move, in the same words. Other commands, such as `look` and `resign`, are obeyed as usual.
 - Once a game is over, nothing of its computer is left, and `join` never pairs anyone with it.
 - The computer knows only what a person in its seat would have been shown. The same level, wall, jobs of its own and news give the same move, however busy the server is. Like a person's, its pieces may hint at its jobs. It never resigns.
 - The apprentice takes the open job that needs the fewest pieces, and lays a piece that leaves it needing one fewer. It passes exactly when it has no open job.

@@ -61,6 +61,10 @@ It plays by the same rules and the same clock as a person, and knows only what a
 - The apprentice minds its own work, and takes the job that needs the fewest pieces.
 - The master also blocks you and guards its own routes. It guesses your jobs from where your work is heading, and ends the game if you pass while it leads.
 
+You can't type ahead of it. A piece, pass or try that arrives together with your accepted move, or with a `solo` in which the computer starts, is refused as out of turn. A line counts from when it's finished. There are two cases in which the server can't tell which came first:
+- A line that arrives separately, just before the computer moves, may be taken as coming after. That margin grows if the server is busy, or you've left its answers unread.
+- If over 64 KB of your lines are waiting when it becomes the computer's turn, all that you send counts as early until the server has less than that left to read.
+
 On seeds 1 to 100, playing each trade once, the master wins 156 of the 200 games against the apprentice: 74 as the plumber, and 82 as the electrician. test/run.stet plays those games.
 
 ## What's proved
@@ -119,7 +123,8 @@ The computer:
 - Reading commands, a piece's shape, and drawing and wording a view, including the last screen and a try's. That `try` is refused in the same words as `lay`.
 - Pairing, leaving, players who act at once or at the last moment, the limits on waiting and on silence, the longest line, and shutting down.
 - Turns on a server that's held up at random times: a move that arrives in time counts, and no other line saves its player.
-- On real sockets, 200 games at a time, turns that run out during a flood, moves and stalls while 1,000 others start games (or 3,000, in slow/), twenty games against the master beside one between people, and a server that's full of players, of computers or of floods.
+- Counting the lines that arrive before the computer's move, with random writes, slow readers and a busy server, and that it still moves within a second.
+- On real sockets, 200 games at a time, turns that run out during a flood, moves and stalls while 1,000 others start games (or 3,000, in slow/), moves that are typed ahead of the computer's, twenty games against the master beside one between people, and a server that's full of players, of computers or of floods.
 
 Indexes, ranges and the lobby's lookups are checked at run time. If one fails, that command is undone and its connection ends. A check that fails on the computer's move ends its rival's connection.
 

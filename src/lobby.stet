@@ -18,6 +18,7 @@ const one_minute_left = "One minute left.\n"
 const output_added = tasks.Notify.new()
 const timer_set = tasks.Notify.new()
 const solo_started = tasks.Notify.new()
+const lines_counted = tasks.Notify.new()
 
 pub shared port Shared = SharedState<Lobby>
 
@@ -34,6 +35,10 @@ data Player { place: Place = :idle, outbox: Text = "", is_dismissed: Bool = fals
 // `warning` is when to tell the player that a minute is left, if that has yet to be done.
 data Timer { deadline: MonotonicTime, warning: MonotonicTime? = none }
 
+// `early_lines` is how many lines its rival finished before its move, and has yet to have answered.
+// That's none until they've been counted, and meanwhile any line may be early.
+data Computer { level: Level, early_lines: Size? = 0 }
+
 // All that a computer is given to choose a move by.
 pub data Prompt { level: Level, view: View }
 
@@ -42,10 +47,10 @@ pub type Lobby {
   turn_seconds: TurnSeconds,
   arrivals: Int = 0,
   players: Table<PlayerId, Player> = Table(),
-  waiting: Table<Text, PlayerId> = Table(),     // by room, where "" is the room for strangers
-  games: Table<PlayerId, Game> = Table(),       // by plumber
-  timers: Table<PlayerId, Timer> = Table(),     // for each player who is waiting, or is to move
-  computers: Table<PlayerId, Level> = Table(),  // the players that aren't people
+  waiting: Table<Text, PlayerId> = Table(),        // by room, where "" is the room for strangers
+  games: Table<PlayerId, Game> = Table(),          // by plumber
+  timers: Table<PlayerId, Timer> = Table(),        // for each player who is waiting, or is to move
+  computers: Table<PlayerId, Computer> = Table(),  // the players that aren't people
 }
 
 fn Lobby.visit_tables(edit self, edit visitor: Visitor) {
@@ -68,6 +73,9 @@ pub fn output_signal(id: PlayerId) -> tasks.Notify { output_added.derive(id.numb
 
 // Wakes the task that keeps a player's time when they get a new timer.
 pub fn timer_signal(id: PlayerId) -> tasks.Notify { timer_set.derive(id.number) }
+
+// Wakes a computer when its rival's early lines have been counted.
+pub fn count_signal(id: PlayerId) -> tasks.Notify { lines_counted.derive(id.number) }
 
 // Wakes the task that runs a player's computer rivals when they start a game against one.
 pub fn solo_signal(id: PlayerId) -> tasks.Notify { solo_started.derive(id.number) }
@@ -162,7 +170,7 @@ pub fn Lobby.solo(
   }
 
   rival = @arrive()
-  @computers.put(rival, level)
+  @computers.put(rival, Computer { level })
   match trade {
     :plumber => @start_game(edit tx, id, rival, now)
     :electrician => @start_game(edit tx, rival, id, now)
@@ -176,19 +184,47 @@ pub fn Lobby.computer_against(self, id: PlayerId) -> PlayerId? {
   if @computers.has(seat.rival) { seat.rival } else { none }
 }
 
+// How many of the player's next lines were finished before their computer rival's move, if known.
+pub fn Lobby.early_lines(self, id: PlayerId) -> Size? {
+  rival = @computer_against(id) else return 0
+  @computers.at(rival).early_lines
+}
+
+pub fn Lobby.set_early_lines(edit self, edit tx: Tx, id: PlayerId, count: Size) {
+  rival = @computer_against(id) else return
+  @computers.at_to_edit(rival).early_lines = count
+  tx.wake_all(count_signal(rival))
+}
+
+// Follows each line that's answered. While a computer is to move, more may be arriving.
+pub fn Lobby.count_off_line(edit self, id: PlayerId) {
+  rival = @computer_against(id) else return
+  edit seated = @computers.at_to_edit(rival)
+  if @timers.has(rival) {
+    seated.early_lines = none
+  } else if seated.early_lines is some(count) and count > 0 {
+    seated.early_lines = count - 1
+  }
+}
+
+pub fn Lobby.refuse_as_early(edit self, edit tx: Tx, id: PlayerId) {
+  :playing(seat) = @players.at(id).place else panic("only a player in a game has early lines")
+  @refuse(edit tx, id, report.refusal(seat.trade, :not_your_turn))
+}
+
 // Returns none unless this is a computer that's to move, and has time left.
 pub fn Lobby.prompt_for(self, id: PlayerId, now: MonotonicTime) -> Prompt? {
   claim (result is not none) == @is_computers_turn(id, now)
 
   // It's given what a person in its seat would be shown.
   claim if result is some(prompt) {
-    @computers.get(id) == prompt.level
+    @computers.get(id)?.level == prompt.level
       and @seat_of(id) is some(seat)
       and @game_of(id) is some(duel)
       and identical(prompt.view, duel.view(seat.trade))
   }
 
-  level = try @computers.get(id)
+  level = (try @computers.get(id)).level
   if now >= (try @timers.get(id)).deadline { return none }
   :playing(seat) = @players.at(id).place else panic("a computer is always in a game")
   Prompt { level, view: @games.at(seat.game).view(seat.trade) }
@@ -239,8 +275,8 @@ fn Lobby.start_game(
   // Each gets a trade of their own, and is shown only that trade's view.
   claim if plumber != electrician {
     @are_rivals(plumber, electrician)
-      and @has_welcomed(old self, plumber, :plumber, (old @computers).get(electrician))
-      and @has_welcomed(old self, electrician, :electrician, (old @computers).get(plumber))
+      and @has_welcomed(old self, plumber, :plumber, (old @computers).get(electrician)?.level)
+      and @has_welcomed(old self, electrician, :electrician, (old @computers).get(plumber)?.level)
   }
 
   // The plumber's turn starts now, and neither player's wait is timed any longer.
@@ -262,7 +298,7 @@ fn Lobby.start_game(
     @tell(
       edit tx,
       id,
-      report.opening(duel.view(seat.trade), @turn_seconds, @computers.get(seat.rival)),
+      report.opening(duel.view(seat.trade), @turn_seconds, @computers.get(seat.rival)?.level),
     )
   }
 

@@ -1362,9 +1362,10 @@ table TypedAhead | line: Str {
   try_piece      | "try J1 G1"
 }
 
-type Padding = Int where 0 <= it <= 120
+// A simulated client doesn't read until its write is over, so larger ones are tried in test/.
+type Padding = Int where 0 <= it <= 60
 
-// Each move is behind some long lines. Enough of those fill the connection both ways.
+// Each move is behind some long lines. Enough of those fill the connection, or the read-ahead.
 test "no move that comes with the line before the computer's turn is played after it" (
   trade: Trade,
   is_master: Bool,
@@ -1391,5 +1392,23 @@ test "no move that comes with the line before the computer's turn is played afte
     expect heard.count("The {trade.rival()} laid") == 1
     expect heard.contains(out_of_time(trade, "The {trade.rival()} wins."))
     expect time_since(launch) <= 13s + spells * 200ms
+  })
+}
+
+test "a move in answer to the computer's counts, though early lines are unanswered" with scenarios {
+  with_turns_of(300s, () => {
+    _ = send("ann", "solo\n")
+    _ = write_bytes("ann", "J1 J4\n" + "look\n".repeat(100) + "J1 K1\nJ1 G", 0s)
+    wait(1s)
+    heard = send_and_listen("ann", "1\n")
+    expect heard.count(out_of_turn(:electrician)) == 1 and not heard.contains("from J1 to K1")
+    expect heard.contains("You laid pipe from J1 to G1.")
+  })
+}
+
+test "lines that were early in one game aren't in the next" with scenarios {
+  with_turns_of(300s, () => {
+    heard = send_and_listen("ann", "solo electrician\nresign\nsolo\nJ1 J4\n")
+    expect heard.contains("You laid pipe from J1 to J4.")
   })
 }

@@ -13,7 +13,9 @@ part proofs/talk
 
 const max_line_size = 1024
 const max_unsent = 16 << 10  // Replies to lines that came together are sent together, up to this.
-const patience = 10m         // long enough to read the rules
+const max_read_ahead = 64 << 10  // how much is read in order to count the early lines
+const max_courtesy = 250ms  // how long a computer puts off its move while those are answered
+const patience = 10m  // long enough to read the rules
 const help: Str = embed "help.txt"
 const rules: Str = embed "rules.txt"
 const greeting = """
@@ -103,7 +105,7 @@ fn run_computers(id: PlayerId) {
     _ = tasks.race(
       () => lobby.output_signal(rival).wait_until(() => computer_against(id) != rival),
       () => keep_time(rival),
-      () => take_turns(rival),
+      () => take_turns(rival, id),
     )
   }
 }
@@ -113,9 +115,14 @@ fn computer_against(id: PlayerId) -> PlayerId? {
 }
 
 // The computer thinks on another thread, so that it holds up nobody.
-fn take_turns(id: PlayerId) {
+fn take_turns(id: PlayerId, rival: PlayerId) {
   while lobby.timer_signal(id).wait_for_item(() => prompt_for(id)) is :ok(prompt) {
+    latest = Clock.monotonic() + max_courtesy
     move = cores.compute(() => computer.choose_move(prompt.level, prompt.view)) else return
+
+    // Early moves are refused either way, but that reads better before "Your turn" than after it.
+    _ = lobby.count_signal(id).wait_until(latest - Clock.monotonic(), () => early_lines(rival) == 0)
+    if tasks.is_canceled() { return }
     shared_state.change(
       Shared,
       (state, tx) => state.play_for_computer(edit tx, id, move, Clock.monotonic()),
@@ -126,6 +133,8 @@ fn take_turns(id: PlayerId) {
 fn prompt_for(id: PlayerId) -> Prompt? {
   shared_state.read(Shared, state => state.prompt_for(id, Clock.monotonic()))
 }
+
+fn early_lines(id: PlayerId) -> Size? { shared_state.read(Shared, state => state.early_lines(id)) }
 
 fn converse(edit connection: listener.Connection, id: PlayerId) {
   send(edit connection, id, greeting)
@@ -139,13 +148,19 @@ fn converse(edit connection: listener.Connection, id: PlayerId) {
     is_due = is_alarm_due(id, looked_at)
     is_staying = shared_state.change(Shared, (state, tx) => {
       if state.is_dismissed(id) { return false }
-      if typed is some(line) and not obey(edit state, edit tx, id, line, Clock.monotonic()) {
+      if typed is some(line) and not answer(edit state, edit tx, id, line, Clock.monotonic()) {
         return false
       }
 
       if is_due { state.check_timer(edit tx, id, looked_at) }
       not state.is_dismissed(id)
     })
+
+    // This comes before any reply, so that a line which answers the computer's move isn't counted.
+    if is_staying and early_lines(id) is none and read_ahead(edit connection, max_read_ahead) {
+      count = connection.buffered().count(byte => byte == '\n')
+      shared_state.change(Shared, (state, tx) => state.set_early_lines(edit tx, id, count))
+    }
 
     unsent.add(shared_state.change(Shared, (state, _) => state.take_output(id)))
     if not is_staying or not has_next_line(connection) or unsent.size >= max_unsent {
@@ -208,9 +223,23 @@ fn next_line(edit connection: listener.Connection, id: PlayerId, now: MonotonicT
   )
 }
 
+// Returns false if the player has quit.
+fn answer(edit state: Lobby, edit tx: Tx, id: PlayerId, line: [u8], now: MonotonicTime) -> Bool {
+  is_staying = obey(edit state, edit tx, id, line, state.early_lines(id) != 0, now)
+  state.count_off_line(id)
+  is_staying
+}
+
 // Returns false if the player has quit. A line that isn't a command doesn't end the connection,
 // since a typo would then lose the game. The listener turns away browsers by itself.
-fn obey(edit state: Lobby, edit tx: Tx, id: PlayerId, line: [u8], now: MonotonicTime) -> Bool {
+fn obey(
+  edit state: Lobby,
+  edit tx: Tx,
+  id: PlayerId,
+  line: [u8],
+  is_early: Bool,
+  now: MonotonicTime,
+) -> Bool {
   // Nothing that's typed in a game touches anyone's clock, but for a move that's accepted.
   claim if (old state).is_playing(id) and not state.has_timers_of(old state) {
     command.parse(line) returns :play(move) and (old state).accepts(id, move)
@@ -230,6 +259,7 @@ fn obey(edit state: Lobby, edit tx: Tx, id: PlayerId, line: [u8], now: Monotonic
   match request {
     :join(room) => state.join(edit tx, id, room, now)
     :solo(trade, level) => state.solo(edit tx, id, trade, level, now)
+    :play(:lay(_) | :pass) | :try_piece(_) if is_early => state.refuse_as_early(edit tx, id)
     :play(move) => state.play(edit tx, id, move, now)
     :try_piece(piece) => state.try_piece(edit tx, id, piece)
     :look => state.look(edit tx, id)

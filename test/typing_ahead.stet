@@ -8,6 +8,7 @@ const last_reply = "Sorry, you're already in a game.\n"
 fn main() {
   // A server's first game is its slowest.
   for _ in 0..5 { with_server([], type_ahead) }
+  for size in [10 << 10, 100 << 10, 4 << 20] { with_server([], port => type_far_ahead(port, size)) }
 
   with_server(
     [],
@@ -35,6 +36,28 @@ fn type_ahead(port: net.Port) {
   opening = send_together(electrician, "solo electrician\nJ7 J4\n")
   if not opening.contains("Sorry, it's the plumber's turn.\n") {
     panic("a move that came with solo wasn't out of turn")
+  }
+}
+
+// The second move is that many bytes behind the first, and the player is slow to start reading.
+fn type_far_ahead(port: net.Port, size: Int) {
+  player = visit(port) else panic("the server is full")
+  lines = "solo\nJ1 J4\n" + "{"rules".pad_end(999)}\n".repeat(size / 1000) + "J1 G1\njoin\n"
+  (_, heard) = tasks.all(
+    () => player.add(lines),
+    () => {
+      _ = tasks.sleep(1s)
+      var received = List<u8>()
+      while not received.last_items(4000).contains(last_reply) {
+        received.extend(read_until(player, "\n"))
+      }
+
+      received
+    },
+  )
+
+  if not heard.contains("Sorry, it's the electrician's turn.\n") {
+    panic("a move at the end of a long write wasn't out of turn")
   }
 }
 

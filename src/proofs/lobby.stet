@@ -68,7 +68,7 @@ pub proof fn computer_never_peeks(
   now: MonotonicTime,
   later: MonotonicTime,
 ) {
-  require a.is_twin_of(b, id, rival), a.computers.get(id) == b.computers.get(id)
+  require a.is_twin_of(b, id, rival), a.computers.get(id)?.level == b.computers.get(id)?.level
   claim if a.prompt_for(id, now) returns some(first)
       and b.prompt_for(id, later) returns some(second) {
     computer.choose_move(first.level, first.view) == computer.choose_move(second.level, second.view)

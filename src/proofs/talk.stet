@@ -13,6 +13,7 @@ pub fn no_line_reveals_a_job(
   rival: PlayerId,
   sender: PlayerId,
   line: [u8],
+  is_early: Bool,
   now: MonotonicTime,
 ) fails nothing {
   proved require a.is_twin_of(b, viewer, rival), sender == viewer or sender == rival
@@ -21,8 +22,8 @@ pub fn no_line_reveals_a_job(
   spec earlier_a = a
   spec earlier_b = b
   proof lobby.twins_get_the_same_screen(a, b, viewer, rival)
-  _ = obey(edit a, edit tx, sender, line, now)
-  _ = obey(edit b, edit tx, sender, line, now)
+  _ = obey(edit a, edit tx, sender, line, is_early, now)
+  _ = obey(edit b, edit tx, sender, line, is_early, now)
   prove if command.parse(line) fails _ { a.is_twin_of(b, viewer, rival) }
   prove if command.parse(line) returns :help | :rules | :quit { a.is_twin_of(b, viewer, rival) }
   prove if command.parse(line) returns :join(_) { a.is_twin_of(b, viewer, rival) }
