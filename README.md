@@ -81,6 +81,7 @@ Jobs:
 The game:
 - The plumber starts, and the players alternate. A move is refused exactly when the game is over, it's a piece or a pass out of turn, or the wall doesn't accept it. A refused move changes nothing.
 - The game ends exactly when someone resigns or runs out of time, no job is open, two passes come in a row, or ten pieces in a row have each answered a pass and scored nothing.
+- If you keep passing, your rival gets ten pieces at most before they score or the game ends.
 - Whoever resigns or runs out of time loses. Otherwise the higher score wins, and drawing level doesn't take the lead, so a tie goes to whoever got there first.
 
 The clock:
@@ -103,6 +104,7 @@ The computer:
 - It never resigns. On its turn, the move that it chooses is one that the game accepts. Its piece is checked against the wall on every move.
 - The apprentice passes exactly when it has no open job. The master passes if that wins the game, and otherwise lays a piece if it has an open job. That a piece was found for an open job is checked on every move.
 - Its move does nothing unless its own clock is running and has time left. An accepted move stops that clock, and changes no other game.
+- A piece, pass or try that the server has counted as early changes no game, seat or clock. When a line leaves the computer to move, whatever follows is marked as early until it's counted. The counting itself is only tested.
 - When a game ends, its computer is no longer among the players.
 
 ## Where the proofs stop
@@ -111,7 +113,7 @@ The computer:
 - The clock is proved a step at a time, for whatever time each step is given. That this is the real time, that clocks are checked promptly and not during a shutdown, that people outside a game leave its clock alone, and when the warning comes, are only tested.
 - That a move which arrives in time is read before its clock is checked is only tested.
 - Secrecy, from a person or from the computer, doesn't cover whether the game ends. If it goes on when none of your jobs is open, you know that your rival has an open one.
-- Secrecy is proved a typed line at a time, for two players who are seated as rivals, as they're proved to be when their game starts. That proof leaves out what you're sent when the computer moves, and the one-minute warning. That other people's commands leave your game alone, that what's queued goes out on the right connection, and that the deal picks jobs evenly, are only tested. The time that a move takes does depend on the rival's jobs, as NOTES.md says.
+- Secrecy is proved a typed line at a time, for two players who are seated as rivals, as they're proved to be when their game starts, and for a line that's early in both games or in neither. That proof leaves out what you're sent when the computer moves, and the one-minute warning. That other people's commands leave your game alone, that what's queued goes out on the right connection, and that the deal picks jobs evenly, are only tested. The time that a move takes does depend on the rival's jobs, as NOTES.md says.
 - That the computer moves at all, that the move which it chose is the one that's played, that its clock only runs on its own turn, and that each game gets a new computer, are only tested.
 
 ## What's only tested

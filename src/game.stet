@@ -311,22 +311,12 @@ pub proof fn try_is_truthful(duel: Game, trade: Trade, piece: Piece) {
   }
 }
 
-// The game after the trade has answered a pass with each piece, or none if any move is refused.
-spec fn Game.after_free_turns(self, trade: Trade, pieces: [Piece]) -> Game? {
-  if pieces.is_empty() { return self }
-  earlier = try @after_free_turns(trade, pieces[..pieces.size - 1])
-  if earlier.outcome_of(trade.rival(), :pass) is :played(passed)
-      and passed.outcome_of(trade, :lay(pieces[pieces.size - 1])) is :played(later) {
-    later
-  } else {
-    none
-  }
-}
-
 // If I keep passing, my rival gets ten pieces at most before they score or the game ends.
 pub proof fn passing_ends_a_stall(duel: Game, rival: Trade, pieces: [Piece]) {
   claim if duel.after_free_turns(rival, pieces) is some(later)
       and later.earned(rival) == duel.earned(rival) {
     pieces.size < 10 or (pieces.size == 10 and later.ending() is not none)
   }
+
+  free_turns_are_counted(duel, rival, pieces)
 }

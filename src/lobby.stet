@@ -191,6 +191,8 @@ pub fn Lobby.early_lines(self, id: PlayerId) -> Size? {
 }
 
 pub fn Lobby.set_early_lines(edit self, edit tx: Tx, id: PlayerId, count: Size) {
+  claim identical(self, Lobby { ..old self, computers: @computers })
+
   rival = @computer_against(id) else return
   @computers.at_to_edit(rival).early_lines = count
   tx.wake_all(count_signal(rival))
@@ -198,6 +200,8 @@ pub fn Lobby.set_early_lines(edit self, edit tx: Tx, id: PlayerId, count: Size) 
 
 // Follows each line that's answered. While a computer is to move, more may be arriving.
 pub fn Lobby.count_off_line(edit self, id: PlayerId) {
+  claim identical(self, Lobby { ..old self, computers: @computers })
+
   rival = @computer_against(id) else return
   edit seated = @computers.at_to_edit(rival)
   if @timers.has(rival) {
@@ -208,6 +212,9 @@ pub fn Lobby.count_off_line(edit self, id: PlayerId) {
 }
 
 pub fn Lobby.refuse_as_early(edit self, edit tx: Tx, id: PlayerId) {
+  claim (old self).seat_of(id) is some(own)
+    and @has_only_told(old self, id, excuse_for(own.trade, :not_your_turn))
+
   :playing(seat) = @players.at(id).place else panic("only a player in a game has early lines")
   @refuse(edit tx, id, report.refusal(seat.trade, :not_your_turn))
 }

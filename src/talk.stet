@@ -225,6 +225,16 @@ fn next_line(edit connection: listener.Connection, id: PlayerId, now: MonotonicT
 
 // Returns false if the player has quit.
 fn answer(edit state: Lobby, edit tx: Tx, id: PlayerId, line: [u8], now: MonotonicTime) -> Bool {
+  // An early piece, pass or try changes no game, seat or clock, whoever's turn it is by now.
+  claim if (old state).early_lines(id) returns early
+      and early != 0
+      and command.parse(line) returns :play(:lay(_) | :pass) | :try_piece(_) {
+    state.has_only_answered(old state, id)
+  }
+
+  // If a line leaves the computer to move, whatever follows is early until it has been counted.
+  claim if state.is_waiting_for_computer(id) { state.early_lines(id) is none }
+
   is_staying = obey(edit state, edit tx, id, line, state.early_lines(id) != 0, now)
   state.count_off_line(id)
   is_staying
@@ -243,6 +253,13 @@ fn obey(
   // Nothing that's typed in a game touches anyone's clock, but for a move that's accepted.
   claim if (old state).is_playing(id) and not state.has_timers_of(old state) {
     command.parse(line) returns :play(move) and (old state).accepts(id, move)
+  }
+
+  // Nor does an early piece or pass do anything but get an answer.
+  claim if (old state).is_playing(id)
+      and is_early
+      and command.parse(line) returns :play(:lay(_) | :pass) {
+    state.has_only_answered(old state, id)
   }
 
   // A try in a game changes no game, seat or clock, and nobody else is told of it.

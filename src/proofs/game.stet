@@ -1,4 +1,4 @@
-// Why a piece can only raise the score of the player who laid it.
+// Why a piece can only raise the score of the player who laid it, and why passing ends a stall.
 part of game
 
 proof fn only_the_mover_scores(
@@ -53,5 +53,33 @@ proof fn piece_only_joins_its_own(
         and path.is_laid(later.work, job.trade, spots) {
       path.is_laid(earlier.work, job.trade, spots)
     }
+  }
+}
+
+// The game after the trade has answered a pass with each piece, or none if any move is refused.
+spec fn Game.after_free_turns(self, trade: Trade, pieces: [Piece]) -> Game? {
+  if pieces.is_empty() { return self }
+  earlier = try @after_free_turns(trade, pieces[..pieces.size - 1])
+  (try earlier.after(trade.rival(), :pass)).after(trade, :lay(pieces[pieces.size - 1]))
+}
+
+spec fn Game.after(self, trade: Trade, move: Move) -> Game? {
+  if @outcome_of(trade, move) returns _ and @outcome_of(trade, move) is :played(next) {
+    next
+  } else {
+    none
+  }
+}
+
+proof fn free_turns_are_counted(duel: Game, trade: Trade, pieces: [Piece]) {
+  claim if duel.after_free_turns(trade, pieces) is some(later) {
+    later.earned(trade) >= duel.earned(trade)
+      and if later.earned(trade) == duel.earned(trade) and not pieces.is_empty() {
+        pieces.size <= later.free_turns <= 10
+      }
+  }
+
+  if not pieces.is_empty() {
+    free_turns_are_counted(duel, trade, pieces[..pieces.size - 1])
   }
 }

@@ -58,6 +58,7 @@ pub proof fn twins_stay_twins(a: Game, b: Game, viewer: Trade, mover: Trade, mov
   if a.outcome_of(mover, move) returns :played(first)
       and b.outcome_of(mover, move) returns :played(second)
       and first.may_be_twin_of(second, viewer) {
+    known_jobs_stand_alike(a, b, viewer)
     known_jobs_stand_alike(first, second, viewer)
   }
 }

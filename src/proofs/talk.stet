@@ -34,7 +34,11 @@ pub fn no_line_reveals_a_job(
   }
 
   prove if command.parse(line) returns :try_piece(_) { a.is_twin_of(b, viewer, rival) }
-  proof if command.parse(line) returns :play(move) and a.may_be_twin_of(b, viewer) {
+  spec is_refused_as_early = is_early and command.parse(line) returns :play(:lay(_) | :pass)
+  prove if is_refused_as_early { a.is_twin_of(b, viewer, rival) }
+  proof if command.parse(line) returns :play(move)
+      and not is_refused_as_early
+      and a.may_be_twin_of(b, viewer) {
     lobby.move_keeps_twins(earlier_a, earlier_b, a, b, viewer, rival, sender, move)
   }
 }

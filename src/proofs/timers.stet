@@ -23,3 +23,7 @@ pub spec fn Lobby.accepts(self, mover: PlayerId, move: Move) -> Bool {
 spec fn Lobby.is_computers_turn(self, id: PlayerId, now: MonotonicTime) -> Bool {
   @computers.has(id) and @timers.get(id) is some(timer) and now < timer.deadline
 }
+
+pub spec fn Lobby.is_waiting_for_computer(self, id: PlayerId) -> Bool {
+  @seat_of(id) is some(seat) and @computers.has(seat.rival) and @timers.has(seat.rival)
+}
