@@ -1,7 +1,7 @@
 # Notes
 
 ## Open questions
-None.
+- Should my turn only start once I've been told of it? It starts when the move before it is accepted, so any time that an overloaded server takes to send me that news comes out of my turn. That's how it stays here, since rule 17 is only about moves that arrive in time.
 
 ## Rules that must always hold
 1. No stud ever has more holes than its allowance.

@@ -62,7 +62,7 @@ It plays by the same rules and the same clock as a person, and knows only what a
 - The master also blocks you and guards its own routes. It guesses your jobs from where your work is heading, and ends the game if you pass while it leads.
 
 You can't type ahead of it. A piece, pass or try that arrives together with your accepted move, or with a `solo` in which the computer starts, is refused as out of turn. A line counts from when it's finished. There are two cases in which the server can't tell which came first:
-- A line that arrives separately, just before the computer moves, may be taken as coming after. That margin grows if the server is busy, or you've left its answers unread.
+- A line that arrives separately, just before the computer moves, may be taken as coming after. So may the end of a long write that the network delivers in parts. That margin grows if the server is busy, or you've left its answers unread.
 - If over 64 KB of your lines are waiting when it becomes the computer's turn, all that you send counts as early until the server has less than that left to read.
 
 On seeds 1 to 100, playing each trade once, the master wins 156 of the 200 games against the apprentice: 74 as the plumber, and 82 as the electrician. test/run.stet plays those games.
