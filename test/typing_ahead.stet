@@ -8,7 +8,11 @@ const last_reply = "Sorry, you're already in a game.\n"
 fn main() {
   // A server's first game is its slowest.
   for _ in 0..5 { with_server([], type_ahead) }
-  for size in [10 << 10, 100 << 10, 4 << 20] { with_server([], port => type_far_ahead(port, size)) }
+
+  // The system takes 256 KB in one write. More would be sent in parts, with pauses between them.
+  for size in [10 << 10, 100 << 10, 200 << 10] {
+    with_server([], port => type_far_ahead(port, size))
+  }
 
   with_server(
     [],
