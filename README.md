@@ -47,9 +47,9 @@ Each player connects from a UTF-8 terminal with a line-by-line client, such as `
 
 On your turn you may try as many pieces as you like. Each starts from the real wall, your rival isn't told, and your clock keeps running. A try never says whether its piece would end the game, since that can depend on your rival's secret jobs.
 
-A game ends when every job is done or lost, after two passes in a row, or after ten free turns: when a player has answered ten passes in a row with pieces, and none of those finished a job. The score then decides.
+A game ends when every job is done or lost, after two passes in a row, or after ten free turns: when a player has answered ten passes in a row with pieces, and none of those finished a job. The score then decides, and it's a draw if nobody has scored. Resigning or losing your connection loses the game, whatever the score.
 
-A turn lasts 300 seconds, and `--turn-seconds N` sets another length, from 2 to 3600. A player whose time runs out loses, whatever the score. If turns are longer than a minute, they're warned when one is left. A move that reaches the server in time counts, however busy the server is, unless it's queued behind lines of your own whose answers haven't reached you. A busy server can't tell just when a line came, so it may also accept one that was late, and may be slow to announce that time ran out.
+A turn lasts 300 seconds, and `--turn-seconds N` sets another length, from 2 to 3600. A player whose time runs out loses, whatever the score. If turns are longer than a minute, they're warned when one is left. A move that reaches the server in time counts, however busy the server is, unless it's queued behind lines of your own whose answers haven't reached you. A busy server can't tell just when a line came, so it may also accept one that was late, and may be slow to announce that time ran out. Your turn starts when the move before it is accepted, so an overloaded server's delay in telling you comes out of your turn.
 
 Someone who is waiting to be joined is disconnected ten minutes after their last line. A client that keeps typing can still hold a place for as long as it likes.
 
@@ -113,7 +113,7 @@ The computer:
 - The clock is proved a step at a time, for whatever time each step is given. That this is the real time, that clocks are checked promptly and not during a shutdown, that people outside a game leave its clock alone, and when the warning comes, are only tested.
 - That a move which arrives in time is read before its clock is checked is only tested.
 - Secrecy, from a person or from the computer, doesn't cover whether the game ends. If it goes on when none of your jobs is open, you know that your rival has an open one.
-- Secrecy is proved a typed line at a time, for two players who are seated as rivals, as they're proved to be when their game starts, and for a line that's early in both games or in neither. That proof leaves out what you're sent when the computer moves, and the one-minute warning. That other people's commands leave your game alone, that what's queued goes out on the right connection, and that the deal picks jobs evenly, are only tested. The time that a move takes does depend on the rival's jobs, as NOTES.md says.
+- Secrecy is proved a typed line at a time, for two players who are seated as rivals, as they're proved to be when their game starts, and for a line that's early in both games or in neither. That proof leaves out what you're sent when the computer moves, and the one-minute warning. That other people's commands leave your game alone, that what's queued goes out on the right connection, and that the deal picks jobs evenly, are only tested. The time that a move takes does depend on the rival's jobs, since routes are only searched for those.
 - That the computer moves at all, that the move which it chose is the one that's played, that its clock only runs on its own turn, and that each game gets a new computer, are only tested.
 
 ## What's only tested
