@@ -17,8 +17,15 @@ const nobody_joined = "Nobody has joined you. Goodbye.\n"
 const shutting_down = "The server is shutting down. Goodbye.\n"
 const won_by_passing = "Game over: both players passed.\nThe electrician wins.\n{invitation}"
 
+// Every option has its default, so each game gets a new deal.
 fn with_server(scenario: fn()) { scenarios.run(main, settings: arguments, scenario) }
 
+// For a test that needs to know the wall and the jobs.
+fn on_seed_1(scenario: fn()) {
+  scenarios.run(main, settings: arguments + ["--seed", "1"], scenario)
+}
+
+// For a test in which the length of a turn matters. This is on seed 1 too.
 fn with_turns_of(length: Duration, scenario: fn()) {
   seconds = "{length.seconds()}"
   scenarios.run(main, settings: arguments + ["--seed", "1", "--turn-seconds", seconds], scenario)
@@ -44,11 +51,15 @@ fn send_and_listen(connection: Str, text: Str) -> Text {
   write_bytes_until(connection, text, 5s, reply => reply.is_closed()).bytes().utf8_lossy()
 }
 
-// Returns the plumber's first screen.
-fn start_game(plumber: Str, electrician: Str) -> Text {
-  _ = send(plumber, "join\n")
+// When a game started, and its plumber's first screen.
+data Opening { time: Checkpoint, screen: Text }
+
+// Ann is the plumber. Both players have read their first screens when this returns.
+fn start_game(electrician: Str = "bob") -> Opening {
+  _ = send("ann", "join\n")
+  time = checkpoint()
   _ = send(electrician, "join\n")
-  receive(plumber)
+  Opening { time, screen: receive("ann") }
 }
 
 // The margin allows for the second that each silent `receive` takes.
@@ -84,7 +95,7 @@ test "a visitor can read the commands and the rules" with scenarios {
 
 test "two players are paired, take turns and see each other's moves" with scenarios {
   with_server(() => {
-    expect start_game("ann", "bob").contains("You are the plumber.")
+    expect start_game().screen.contains("You are the plumber.")
     expect send("bob", "lay J7 G7\n") == "Sorry, it's the plumber's turn.\n"
     expect send("ann", "join\n") == "Sorry, you're already in a game.\n"
     expect send("ann", "lay J1 G1\n").ends_with("Waiting for the electrician.\n")
@@ -209,7 +220,7 @@ test "a player is sent the same, whichever of the rival's unfinished fixtures ar
 
 test "a blocked piece is explained to its player alone, who keeps the turn" with scenarios {
   with_server(() => {
-    _ = start_game("ann", "bob")
+    _ = start_game()
     for (pipe, wire) in [("J1 H1", "J7 G7"), ("J1 J4", "J7 J4"), ("J3 K3", "J5 K5")] {
       _ = send("ann", "{pipe}\n")
       _ = send("bob", "{wire}\n")
@@ -244,18 +255,18 @@ test "a room only pairs those who name it, and nobody plays themselves" with sce
 
 test "a player who leaves loses, and the winner can play a new deal" with scenarios {
   with_server(() => {
-    first = start_game("ann", "bob")
+    first = start_game().screen
     close("bob")
     expect receive("ann").contains("the electrician walked off the job.\nYou win.\n")
 
-    second = start_game("ann", "cat")
+    second = start_game(electrician: "cat").screen
     expect second.contains("You are the plumber.") and second != first
   })
 }
 
 test "quitting in the middle of a game loses it" with scenarios {
   with_server(() => {
-    _ = start_game("ann", "bob")
+    _ = start_game()
     expect send("ann", "quit\n") == "Goodbye.\n"
     expect receive("bob").contains("the plumber walked off the job.\nYou win.\n")
   })
@@ -263,7 +274,7 @@ test "quitting in the middle of a game loses it" with scenarios {
 
 test "a player who is behind with their reading still hears how the game ended" with scenarios {
   with_server(() => {
-    _ = start_game("ann", "bob")
+    _ = start_game()
 
     // About 37 screens fill the connection, so that the server has to wait to send the last.
     _ = write_bytes("ann", "\n".repeat(each(30..45)), 0s)
@@ -294,7 +305,7 @@ test "players who join at once are each put in one game" with scenarios {
 
 test "if both resign at once, just one of them wins" with scenarios {
   with_server(() => {
-    _ = start_game("ann", "bob")
+    _ = start_game()
     heard = simulate(
       only: [],
       () => tasks.map(["ann", "bob"], name => send(name, "resign\n") + receive(name)),
@@ -306,7 +317,7 @@ test "if both resign at once, just one of them wins" with scenarios {
 
 test "a player may think for the whole of a long turn" with scenarios {
   with_turns_of(1h, () => {
-    _ = start_game("ann", "bob")
+    _ = start_game()
     wait(59m)
     _ = send("ann", "pass\n")
     expect receive("bob").ends_with("Your turn.\n")
@@ -315,7 +326,7 @@ test "a player may think for the whole of a long turn" with scenarios {
 
 test "a shutdown isn't reported as a resignation" with scenarios {
   with_server(() => {
-    _ = start_game("ann", "bob")
+    _ = start_game()
     heard = simulate(only: [], () => {
       send_sigterm()
       tasks.map(["ann", "bob"], name => receive(name))
@@ -336,7 +347,7 @@ fn during_shutdown(scenario: concurrent fn()) {
 
 test "a move during a shutdown doesn't hand the game to a rival who is typing" with scenarios {
   with_server(() => {
-    _ = start_game("ann", "bob")
+    _ = start_game()
     _ = send("bob", "lay J7")
     during_shutdown(() => {
       expect send("ann", "J1 J2\n").ends_with("Waiting for the electrician.\n{shutting_down}")
@@ -356,7 +367,7 @@ test "a shutdown decides no game, whatever the players have typed or go on to ty
   })
 
   with_server(() => {
-    _ = start_game("ann", "bob")
+    _ = start_game()
     _ = send("cat", "help\njo")  // Her unfinished line keeps the server going.
     for (name, early, _) in typed { _ = send(name, early) }
     during_shutdown(() => {
@@ -427,7 +438,7 @@ test "a stall in the middle of a line ends the connection, and any wait" with sc
 
 test "a player who stalls in the middle of a line loses when their turn is up" with scenarios {
   with_turns_of(1h, () => {
-    start = start_timed_game()
+    start = start_game().time
     _ = send("ann", "lay J1")
     expect receive_at(1h, start, "bob").ends_with(out_of_time(:plumber, "You win."))
     expect receive("ann").ends_with(invitation)
@@ -437,7 +448,7 @@ test "a player who stalls in the middle of a line loses when their turn is up" w
 
 test "a player who has begun a line isn't dropped while their rival thinks" with scenarios {
   with_turns_of(1h, () => {
-    _ = start_game("ann", "bob")
+    _ = start_game()
     _ = send("bob", "lay J7")
     wait(each(5m, 30m))
     _ = send("ann", "pass\n")
@@ -449,7 +460,7 @@ test "a player who has begun a line isn't dropped while their rival thinks" with
 
 test "a slow line counts if it ends within the turn" with scenarios {
   with_turns_of(1h, () => {
-    _ = start_game("ann", "bob")
+    _ = start_game()
     for part in ["lay ", "J1 "] {
       expect send("ann", part) == ""
       wait(9m)
@@ -461,7 +472,7 @@ test "a slow line counts if it ends within the turn" with scenarios {
 
 test "a player whose game ends after a long wait can accept the invitation to join" with scenarios {
   with_turns_of(1h, () => {
-    _ = start_game("ann", "bob")
+    _ = start_game()
     _ = send("ann", "pass\n")
     wait(11m)
     (line, result) = each(
@@ -505,15 +516,6 @@ test "a shutdown doesn't wait for an idle client" with scenarios {
 
 const seven_moves: [Str] = ["J1 J4", "J7 M7", "J4 M4", "M7 P7", "M4 P4", "J7 G7", "M4 M5"]
 
-// Starts a game between ann and bob, who have both read their first screens, and returns its start.
-fn start_timed_game() -> Checkpoint {
-  _ = send("ann", "join\n")
-  start = checkpoint()
-  _ = send("bob", "join\n")
-  _ = receive("ann")
-  start
-}
-
 fn time_since(start: Checkpoint) -> Duration { (checkpoint().at - start.at) * 1ms }
 
 fn wait_until(elapsed: Duration, start: Checkpoint) { wait(elapsed - time_since(start)) }
@@ -525,15 +527,26 @@ fn receive_at(elapsed: Duration, start: Checkpoint, connection: Str) -> Text {
   write_bytes(connection, "", 100ms).bytes().utf8_lossy()
 }
 
+// Starts a game between ann and bob, and brings it to the position after these moves.
+fn start_game_from(moves: [Str]) {
+  _ = start_game()
+  for turn, move in moves { take_turn(turn, move) }
+}
+
+// Turns are counted from 0. The game has to go on, and both players read of the move.
+fn take_turn(turn: Int, move: Str) {
+  (mover, rival) = if turn % 2 == 0 { ("ann", "bob") } else { ("bob", "ann") }
+  expect send(mover, "{move}\n").contains("Waiting for the")
+  expect receive(rival).ends_with("Your turn.\n")
+}
+
 // Plays each move that far into its turn, and returns when the last was made.
 fn play_slowly(moves: [Str], delay: Duration) -> Checkpoint {
-  var turn_start = start_timed_game()
-  for i, move in moves {
-    (mover, rival) = if i % 2 == 0 { ("ann", "bob") } else { ("bob", "ann") }
+  var turn_start = start_game().time
+  for turn, move in moves {
     wait_until(delay, turn_start)
     turn_start = checkpoint()
-    expect send(mover, "{move}\n").contains("Waiting for the")
-    expect receive(rival).ends_with("Your turn.\n")
+    take_turn(turn, move)
   }
 
   turn_start
@@ -567,7 +580,7 @@ test "each turn has its own time, and the leader can run out of it too" with sce
 
 test "other commands, mistakes and unfinished lines don't stop the clock" with scenarios {
   with_turns_of(2s, () => {
-    start = start_timed_game()
+    start = start_game().time
     for i, text in ["look\n", "A1 B1\n", "xyzzy\n", "J1 J"] {
       wait_until((i + 1) * 400ms, start)
       _ = write_bytes("ann", text, 50ms)
@@ -583,7 +596,7 @@ test "a player who stops reading doesn't stop the clock, whoever's turn it is" w
   with_turns_of(2s, () => {
     (flooder, reader, verdict) =
       each(("ann", "bob", "You win."), ("bob", "ann", "The electrician wins."))
-    start = start_timed_game()
+    start = start_game().time
     _ = write_bytes(flooder, "rules\n".repeat(300), 0s)
     expect receive_at(2s, start, reader).ends_with(out_of_time(:plumber, verdict))
     expect receive(flooder).count("Game over: the plumber ran out of time.") == 1
@@ -592,15 +605,15 @@ test "a player who stops reading doesn't stop the clock, whoever's turn it is" w
 
 test "the clock of a game that has ended doesn't run in the next" with scenarios {
   with_turns_of(2s, () => {
-    wait_until(1.5s, start_timed_game())
+    wait_until(1.5s, start_game().time)
     _ = send(each("ann", "bob"), "resign\n")
-    wait_until(1.5s, start_timed_game())
+    wait_until(1.5s, start_game().time)
     expect send("ann", "J1 J4\n").contains("You laid pipe from J1 to J4.")
   })
 }
 
 test "a turn lasts five minutes, and only its player is warned of the last one" with scenarios {
-  scenarios.run(main, settings: arguments + ["--seed", "1"], () => {
+  on_seed_1(() => {
     length = "\nYou have 300 seconds for each turn.\nYour jobs:"
     _ = send("ann", "join\n")
     start = checkpoint()
@@ -623,7 +636,7 @@ test "a turn lasts five minutes, and only its player is warned of the last one" 
 test "there's one warning in each turn, if turns are longer than a minute" with scenarios {
   (length, warnings) = each((60s, 0), (61s, 1))
   with_turns_of(length, () => {
-    _ = start_timed_game()
+    _ = start_game()
     for (mover, move) in [("ann", "J1 J4"), ("bob", "J7 M7"), ("ann", "J4 M4")] {
       wait(30s)
       heard = send(mover, "look\n")
@@ -636,7 +649,7 @@ test "there's one warning in each turn, if turns are longer than a minute" with 
 test "both players are told the same outcome of a line at the last moment" with scenarios {
   with_turns_of(2s, () => {
     (sender, line) = each(("ann", "J1 J4\n"), ("ann", "resign\n"), ("bob", "resign\n"))
-    wait_until(1.9s + each(-2..=2) * 1ms, start_timed_game())
+    wait_until(1.9s + each(-2..=2) * 1ms, start_game().time)
     [ann, bob] = simulate(only: [], () => {
       sim.set_max_delay(0s)
       tasks.map(["ann", "bob"], name => {
@@ -662,7 +675,7 @@ test "both players are told the same outcome of a line at the last moment" with 
 test "a move counts until the last moment, and not after it" with scenarios {
   with_turns_of(2s, () => {
     lateness = each(-4..=4) * 1ms
-    wait_until(2s + lateness, start_timed_game())
+    wait_until(2s + lateness, start_game().time)
     has_counted = send("ann", "J1 J4\n").contains("You laid pipe")
     expect receive("bob").contains("ran out of time") != has_counted
 
@@ -673,7 +686,7 @@ test "a move counts until the last moment, and not after it" with scenarios {
 
 test "time that runs out during a shutdown decides nothing" with scenarios {
   with_turns_of(2s, () => {
-    start = start_timed_game()
+    start = start_game().time
     for name in ["ann", "bob"] { _ = write_bytes(name, "lo", 100ms) }
     during_shutdown(() => {
       _ = tasks.sleep(2.5s - time_since(start))
@@ -763,7 +776,7 @@ test "the greeting and the help tell of solo" with scenarios {
 }
 
 test "the apprentice finishes all of its jobs, the quickest first" with scenarios {
-  with_turns_of(300s, () => {
+  on_seed_1(() => {
     expect send("ann", "solo\n").ends_with("""
 
       Your rival is the computer, playing as an apprentice.
@@ -786,7 +799,7 @@ test "the apprentice finishes all of its jobs, the quickest first" with scenario
 }
 
 test "a computer that's the plumber starts by itself, and a game can be replayed" with scenarios {
-  with_turns_of(300s, () => {
+  on_seed_1(() => {
     _ = receive("ann")
     lines = ["SOLO Apprentice Electrician\n", "pass\n", "pass\n", "resign\n"]
     heard = lines.map(line => send("ann", line))
@@ -805,7 +818,7 @@ fn has_empty_wall(screen: Str) -> Bool {
 }
 
 test "the master passes as soon as that wins" with scenarios {
-  with_turns_of(300s, () => {
+  on_seed_1(() => {
     expect send("ann", "solo master\n").contains("Your rival is the computer, playing as a master.")
     replies = pass_to_the_end("ann")
     last = replies.size - 1
@@ -844,7 +857,7 @@ test "the clock runs against the computer as against a person" with scenarios {
 }
 
 test "a computer's move never lands in the next game" with scenarios {
-  with_turns_of(300s, () => {
+  on_seed_1(() => {
     _ = send("bob", "join\n")
     (next, prompt) =
       each(("solo plumber master", "Your turn.\n"), ("join", "Waiting for the plumber.\n"))
@@ -876,7 +889,7 @@ test "the computer makes the same moves, whichever of the player's fixtures are 
 }
 
 test "players who take on the computer at once each get a game of their own" with scenarios {
-  with_turns_of(300s, () => {
+  on_seed_1(() => {
     alone = send_and_listen("ann", "solo electrician\n")
     heard = simulate(only: [], () => tasks.map(["bob", "cat", "dan"], name => {
       send_and_listen(
@@ -916,8 +929,8 @@ test "the help tells of try" with scenarios {
 }
 
 test "a try is shown to its player alone, and lays nothing" with scenarios {
-  with_turns_of(300s, () => {
-    _ = start_game("ann", "bob")
+  on_seed_1(() => {
+    _ = start_game()
     tried = send("ann", "TRY j1 g1\n")
     expect tried.contains("═══(═)══════D") and drawn_at(tried, "H8") == "1/2"
     expect tried.ends_with("""
@@ -938,8 +951,8 @@ test "a try is shown to its player alone, and lays nothing" with scenarios {
 }
 
 test "a try shows the job that its piece goes on to finish" with scenarios {
-  with_turns_of(300s, () => {
-    _ = play_slowly(seven_moves[..6], 3s)
+  on_seed_1(() => {
+    start_game_from(seven_moves[..6])
     tried = send("ann", "try M4 M5\n")
     expect ["M5", "M2", "M1"].map(name => drawn_at(tried, name)) == ["*S*", " : ", " : "]
     expect tried.ends_with("""
@@ -973,8 +986,8 @@ test "a try shows the job that its piece goes on to finish" with scenarios {
 }
 
 test "a try shows the job that a stud's last hole would cost" with scenarios {
-  with_turns_of(300s, () => {
-    _ = play_slowly(["J1 G1", "J7 J4", "J1 J4"], 3s)
+  on_seed_1(() => {
+    start_game_from(["J1 G1", "J7 J4", "J1 J4"])
     tried = send("bob", "try J5 H5\n")
     expect drawn_at(tried, "F2") == "xOx" and drawn_at(tried, "H8") == "2/2"
     expect tried.contains("""
@@ -995,13 +1008,13 @@ fn expect_refused_alike(connection: Str, ends: Str, reason: Str) {
 }
 
 test "a try is refused in the same words as lay, unless it doesn't name two ends" with scenarios {
-  with_turns_of(300s, () => {
+  on_seed_1(() => {
     for line in ["look\n", "join\n"] {
       _ = send("ann", line)
       expect_refused_alike("ann", "J1 J4", "you aren't in a game")
     }
 
-    _ = start_game("ann", "bob")
+    _ = start_game()
     expect_refused_alike("bob", "J7 J4", "it's the plumber's turn")
     expect_refused_alike("ann", "J1 J5", "a piece has to be straight, and one to three steps long")
     expect_refused_alike(
@@ -1016,8 +1029,8 @@ test "a try is refused in the same words as lay, unless it doesn't name two ends
 }
 
 test "two passes end the game, even with a try between them" with scenarios {
-  with_turns_of(300s, () => {
-    _ = play_slowly(["pass"], 3s)
+  on_seed_1(() => {
+    start_game_from(["pass"])
     expect send("bob", "try J7 J4\n").ends_with(only_a_try)
     for screen in [send("bob", "pass\n"), receive("ann")] {
       expect has_empty_wall(screen)
@@ -1028,7 +1041,7 @@ test "two passes end the game, even with a try between them" with scenarios {
 
 test "tries don't stop the clock" with scenarios {
   with_turns_of(2s, () => {
-    start = start_timed_game()
+    start = start_game().time
     for elapsed in [500ms, 1s, 1.5s] {
       wait_until(elapsed, start)
       expect write_bytes("ann", "try J1 J4\n", 50ms).bytes().ends_with(only_a_try)
@@ -1044,7 +1057,7 @@ test "the computer plays the same game, whatever its rival has tried" with scena
   level = each("master", "apprentice")
   var games = List<Text>()
   for tries in ["", "try J1 G1\ntry J1 M1\n"] {
-    with_turns_of(300s, () => {
+    on_seed_1(() => {
       opening = send("ann", "solo {level}\n")
       for line in tries.lines() {
         tried = send("ann", "{line}\n")
@@ -1088,7 +1101,7 @@ test "a try looks the same, whether or not its piece would end the game" with sc
       Job { trade: :electrician, fixture: spot(outlet) },
     ]
     with_deal(Deal { ..deal.from_seed(1), jobs }, () => {
-      _ = play_slowly(seven_moves[..6], 3s)
+      start_game_from(seven_moves[..6])
       tries.push(send("ann", "try M4 M5\n"))
       expect send("ann", "M4 M5\n").contains("Game over") == is_last_piece
     })
@@ -1099,8 +1112,8 @@ test "a try looks the same, whether or not its piece would end the game" with sc
 
 test "a try that races the rival's move is either out of turn, or made on the new wall"
     with scenarios {
-  with_turns_of(300s, () => {
-    _ = start_game("ann", "bob")
+  on_seed_1(() => {
+    _ = start_game()
     (ann, bob) = simulate(
       only: [],
       () => tasks.all(
@@ -1266,8 +1279,8 @@ fn answer_passes(passer: Str, layer: Str, pieces: [Str]) {
 }
 
 test "ten free turns that finish no job end the game, and the leader wins" with scenarios {
-  with_turns_of(300s, () => {
-    _ = play_slowly(seven_moves + seven_more_moves, 3s)
+  on_seed_1(() => {
+    start_game_from(seven_moves + seven_more_moves)
     answer_passes("ann", "bob", ten_wires[..9])
     _ = send("ann", "pass\n")
     _ = receive("bob")
@@ -1283,8 +1296,8 @@ test "ten free turns that finish no job end the game, and the leader wins" with 
 }
 
 test "free turns are counted afresh once the passer lays a piece" with scenarios {
-  with_turns_of(300s, () => {
-    _ = play_slowly(seven_moves + seven_more_moves, 3s)
+  on_seed_1(() => {
+    start_game_from(seven_moves + seven_more_moves)
     answer_passes("ann", "bob", ten_wires[..9])
     expect send("ann", "J1 K1\n").contains("You laid")
     expect send("bob", "K5 J5\n").contains("You laid")
@@ -1293,8 +1306,8 @@ test "free turns are counted afresh once the passer lays a piece" with scenarios
 }
 
 test "free turns are counted afresh once a job is finished, even by the tenth" with scenarios {
-  with_turns_of(300s, () => {
-    _ = start_game("ann", "bob")
+  on_seed_1(() => {
+    _ = start_game()
     answer_passes("ann", "bob", ten_wires[..7] + ["I4 K4", "K4 M4", "M4 M3"])
     expect send("ann", "look\n").contains("Score: you 0, the electrician 2.")
     answer_passes("ann", "bob", ["J6 K6"])
@@ -1302,8 +1315,8 @@ test "free turns are counted afresh once a job is finished, even by the tenth" w
 }
 
 test "the plumber has ten free turns too, and they may end in a draw" with scenarios {
-  with_turns_of(300s, () => {
-    _ = play_slowly(["J1 J2"], 3s)
+  on_seed_1(() => {
+    start_game_from(["J1 J2"])
     answer_passes("bob", "ann", ten_pipes[..9])
     _ = send("bob", "pass\n")
     for screen in [send("ann", "{ten_pipes[9]}\n"), receive("bob")] {
@@ -1327,7 +1340,7 @@ test "a player has ten free turns against the computer too" with scenarios {
 fn out_of_turn(mover: Trade) -> Text { "Sorry, it's the {mover}'s turn.\n" }
 
 test "moves that come with an accepted one are out of turn against the computer" with scenarios {
-  with_turns_of(300s, () => {
+  on_seed_1(() => {
     _ = send("ann", "solo\n")
     heard =
       simulate(only: [], () => send_and_listen("ann", "J1 J4\nlook\nJ1 G1\ntry J1 G1\npass\n"))
@@ -1340,7 +1353,7 @@ test "moves that come with an accepted one are out of turn against the computer"
 }
 
 test "a move that comes with a solo in which the computer starts is out of turn" with scenarios {
-  with_turns_of(300s, () => {
+  on_seed_1(() => {
     heard = simulate(only: [], () => send_and_listen("ann", "solo electrician\nJ7 J4\n"))
     expect heard.contains("Waiting for the plumber.\n" + out_of_turn(:plumber))
     expect heard.ends_with("Your turn.\n") and not heard.contains("laid wire")
@@ -1348,7 +1361,7 @@ test "a move that comes with a solo in which the computer starts is out of turn"
 }
 
 test "a line that's finished after the computer's move is in turn" with scenarios {
-  with_turns_of(300s, () => {
+  on_seed_1(() => {
     _ = send("ann", "solo\n")
     expect send("ann", "J1 J4\nJ1 G").contains("The electrician laid wire from J7 to J4.")
     expect send("ann", "1\n").contains("You laid pipe from J1 to G1.")
@@ -1396,7 +1409,7 @@ test "no move that comes with the line before the computer's turn is played afte
 }
 
 test "a move in answer to the computer's counts, though early lines are unanswered" with scenarios {
-  with_turns_of(300s, () => {
+  on_seed_1(() => {
     _ = send("ann", "solo\n")
     _ = write_bytes("ann", "J1 J4\n" + "look\n".repeat(100) + "J1 K1\nJ1 G", 0s)
     wait(1s)
@@ -1407,7 +1420,7 @@ test "a move in answer to the computer's counts, though early lines are unanswer
 }
 
 test "lines that were early in one game aren't in the next" with scenarios {
-  with_turns_of(300s, () => {
+  on_seed_1(() => {
     heard = send_and_listen("ann", "solo electrician\nresign\nsolo\nJ1 J4\n")
     expect heard.contains("You laid pipe from J1 to J4.")
   })
