@@ -8,14 +8,18 @@ import server/scenarios {
 import ./game { Game, View }
 import ./helpers { random_piece, spot, useful_piece }
 import ./job { Job }
+import ./scenes/helpers/players {
+  expect_dropped_after, pass_to_the_end, receive, receive_at, receive_last_screen, send,
+  send_and_listen, send_at, seven_moves, start_game, start_game_from, take_turn, time_since,
+  wait_until,
+}
+import ./scenes/helpers/screens {
+  drawn_at, has_empty_wall, invitation, nobody_joined, only_a_try, out_of_time, shutting_down,
+  too_quiet, wall_of,
+}
 import ./work { Trade }
 
 const arguments: [Str] = ["--listen", "127.0.0.1:8090"]
-const invitation = "Type \"join\" to start a game.\n"
-const too_quiet = "You've been quiet for too long. Goodbye.\n"
-const nobody_joined = "Nobody has joined you. Goodbye.\n"
-const shutting_down = "The server is shutting down. Goodbye.\n"
-const won_by_passing = "Game over: both players passed.\nThe electrician wins.\n{invitation}"
 
 // Every option has its default, so each game gets a new deal.
 fn with_server(scenario: fn()) { scenarios.run(main, settings: arguments, scenario) }
@@ -39,38 +43,47 @@ fn with_deal(dealt: Deal, scenario: fn()) {
   }, settings: arguments, scenario)
 }
 
-// Sends text on the named connection, which stays open, and returns what arrives within a second.
-fn send(connection: Str, text: Str) -> Text {
-  write_bytes(connection, text, 1s).bytes().utf8_lossy()
+// A time in a two-second turn, which leaves a line long enough to arrive.
+type Millis = Int where 5 <= it <= 1990
+type Spell = Int where 0 <= it <= 3000
+type Few = Int where 0 <= it <= 3
+
+// From `start` milliseconds into a turn, other people's work keeps the server busy for a few spells
+// of `length` milliseconds. Its other tasks only run between those.
+data HoldUp { start: Millis, length: Spell, spells: Few }
+
+fn HoldUp.run(self) {
+  _ = tasks.sleep(@start * 1ms)
+  for _ in 0..@spells {
+    sim.block_core(@length * 1ms)
+    _ = tasks.sleep(0s)
+  }
 }
 
-fn receive(connection: Str) -> Text { send(connection, "") }
+// The hold-up's time counts from `lead_time` after the server's launch, which the scenario is
+// given.
+fn with_hold_up(hold_up: HoldUp, lead_time: Duration, scenario: fn(Checkpoint)) {
+  launch = checkpoint()
+  sim.set_max_delay(0s)
+  scenarios.run(
+    () => {
+      tasks.cancel_when(
+        () => serve(cli.read<Options>("test").listen, deal.from_seed(1), 2),
+        () => {
+          _ = tasks.sleep(lead_time)
+          hold_up.run()
+          _ = tasks.sleep(forever)
+        },
+      )
 
-// Returns all that arrives in the next five seconds.
-fn send_and_listen(connection: Str, text: Str) -> Text {
-  write_bytes_until(connection, text, 5s, reply => reply.is_closed()).bytes().utf8_lossy()
+      0
+    },
+    settings: arguments,
+    () => scenario(launch),
+  )
 }
 
-// When a game started, and its plumber's first screen.
-data Opening { time: Checkpoint, screen: Text }
-
-// Ann is the plumber. Both players have read their first screens when this returns.
-fn start_game(electrician: Str = "bob") -> Opening {
-  _ = send("ann", "join\n")
-  time = checkpoint()
-  _ = send(electrician, "join\n")
-  Opening { time, screen: receive("ann") }
-}
-
-// The margin allows for the second that each silent `receive` takes.
-fn expect_dropped_after(silence: Duration, connection: Str, goodbye: Str = too_quiet) {
-  margin = 5s
-  wait(silence - margin)
-  expect receive(connection) == ""
-  wait(margin)
-  reply = write_bytes(connection, "", 1s)
-  expect reply.bytes() == goodbye and reply.is_closed()
-}
+const won_by_passing = "Game over: both players passed.\nThe electrician wins.\n{invitation}"
 
 test "a visitor is greeted, is forgiven a typo, and can quit" with scenarios {
   with_server(() => {
@@ -514,32 +527,6 @@ test "a shutdown doesn't wait for an idle client" with scenarios {
   })
 }
 
-const seven_moves: [Str] = ["J1 J4", "J7 M7", "J4 M4", "M7 P7", "M4 P4", "J7 G7", "M4 M5"]
-
-fn time_since(start: Checkpoint) -> Duration { (checkpoint().at - start.at) * 1ms }
-
-fn wait_until(elapsed: Duration, start: Checkpoint) { wait(elapsed - time_since(start)) }
-
-// Returns what the connection is sent that long after the start, and expects nothing before.
-fn receive_at(elapsed: Duration, start: Checkpoint, connection: Str) -> Text {
-  wait_until(elapsed - 200ms, start)
-  expect write_bytes(connection, "", 190ms).bytes().is_empty()
-  write_bytes(connection, "", 100ms).bytes().utf8_lossy()
-}
-
-// Starts a game between ann and bob, and brings it to the position after these moves.
-fn start_game_from(moves: [Str]) {
-  _ = start_game()
-  for turn, move in moves { take_turn(turn, move) }
-}
-
-// Turns are counted from 0. The game has to go on, and both players read of the move.
-fn take_turn(turn: Int, move: Str) {
-  (mover, rival) = if turn % 2 == 0 { ("ann", "bob") } else { ("bob", "ann") }
-  expect send(mover, "{move}\n").contains("Waiting for the")
-  expect receive(rival).ends_with("Your turn.\n")
-}
-
 // Plays each move that far into its turn, and returns when the last was made.
 fn play_slowly(moves: [Str], delay: Duration) -> Checkpoint {
   var turn_start = start_game().time
@@ -550,10 +537,6 @@ fn play_slowly(moves: [Str], delay: Duration) -> Checkpoint {
   }
 
   turn_start
-}
-
-fn out_of_time(loser: Trade, verdict: Str) -> Text {
-  "Game over: the {loser} ran out of time.\n{verdict}\n{invitation}"
 }
 
 test "a losing player who stops moving runs out of time" with scenarios {
@@ -752,17 +735,6 @@ test "a wait that ends just as someone joins or types has one outcome" with scen
   })
 }
 
-// Passes until the game is over, and returns what each pass was answered with.
-fn pass_to_the_end(connection: Str) -> List<Text> {
-  var replies = List<Text>()
-  loop {
-    reply = send(connection, "pass\n")
-    replies.push(reply)
-    if reply.ends_with(invitation) { return replies }
-    expect reply.count("Score:") == 2 and reply.ends_with("Your turn.\n")
-  }
-}
-
 fn electricians_moves(heard: Str) -> List<Text> {
   heard.lines()
     .filter(line => line.starts_with("The electrician laid") or line == "The electrician passed.")
@@ -810,11 +782,6 @@ test "a computer that's the plumber starts by itself, and a game can be replayed
     expect ["M5", "O4"].any(sink => heard[2].contains("joined the sink at {sink}, for 2 points!"))
     expect lines.map(line => send("ann", line)) == heard
   })
-}
-
-fn has_empty_wall(screen: Str) -> Bool {
-  drawing = wall_of(screen)
-  ["═", "║", "─", "│"].all(stroke => not drawing.contains(stroke))
 }
 
 test "the master passes as soon as that wins" with scenarios {
@@ -911,17 +878,6 @@ test "a game against the computer doesn't hold up a shutdown, and isn't decided 
     expect since.exit_codes() == [0] and time_since(since) < 1s
     expect receive("ann") == shutting_down
   })
-}
-
-const only_a_try = "That was only a try, and nothing has been laid.\nYour turn.\n"
-
-fn wall_of(screen: Str) -> Text { screen.cut_text("S sink").0 }
-
-// The three characters that a screen has for a spot. A stud's count of holes is in row 8.
-fn drawn_at(screen: Str, name: Str) -> Text {
-  line = screen.lines()[1 + 2 * Int('8' - name[1])].char_list()
-  start = 2 + 4 * Int(name[0] - 'A')
-  line[start..start + 3].map(each => "{each}").join("")
 }
 
 test "the help tells of try" with scenarios {
@@ -1129,46 +1085,6 @@ test "a try that races the rival's move is either out of turn, or made on the ne
   })
 }
 
-// A time in a two-second turn, which leaves a line long enough to arrive.
-type Millis = Int where 5 <= it <= 1990
-type Spell = Int where 0 <= it <= 3000
-type Few = Int where 0 <= it <= 3
-
-// From `start` milliseconds into a turn, other people's work keeps the server busy for a few spells
-// of `length` milliseconds. Its other tasks only run between those.
-data HoldUp { start: Millis, length: Spell, spells: Few }
-
-fn HoldUp.run(self) {
-  _ = tasks.sleep(@start * 1ms)
-  for _ in 0..@spells {
-    sim.block_core(@length * 1ms)
-    _ = tasks.sleep(0s)
-  }
-}
-
-// The hold-up's time counts from `lead_time` after the server's launch, which the scenario is
-// given.
-fn with_hold_up(hold_up: HoldUp, lead_time: Duration, scenario: fn(Checkpoint)) {
-  launch = checkpoint()
-  sim.set_max_delay(0s)
-  scenarios.run(
-    () => {
-      tasks.cancel_when(
-        () => serve(cli.read<Options>("test").listen, deal.from_seed(1), 2),
-        () => {
-          _ = tasks.sleep(lead_time)
-          hold_up.run()
-          _ = tasks.sleep(forever)
-        },
-      )
-
-      0
-    },
-    settings: arguments,
-    () => scenario(launch),
-  )
-}
-
 // The scenario is given the start of the mover's first turn, the mover's name and their rival's.
 fn with_held_up_turn(mover: Trade, hold_up: HoldUp, scenario: fn(Checkpoint, Str, Str)) {
   (name, rival, line) = if mover is :plumber {
@@ -1187,17 +1103,6 @@ fn with_held_up_turn(mover: Trade, hold_up: HoldUp, scenario: fn(Checkpoint, Str
     _ = write_bytes(rival, line, 0s)
     scenario(start, name, rival)
   })
-}
-
-fn send_at(elapsed: Duration, start: Checkpoint, connection: Str, text: Str) -> Text {
-  if elapsed > time_since(start) { wait_until(elapsed, start) }
-  write_bytes(connection, text, 0s).bytes().utf8_lossy()
-}
-
-fn receive_last_screen(connection: Str) -> Text {
-  write_bytes_until(connection, "", 1m, reply => reply.bytes().contains(invitation))
-    .bytes()
-    .utf8_lossy()
 }
 
 test "a move that arrives in its turn counts, however the server is held up" (
