@@ -1,4 +1,5 @@
-// These tests run the real main on a simulated network and clock.
+// The ways to run the real main on a simulated network and clock. The tests that use them are in
+// scenes/, by subject, and scenes/helpers/ has what their players do and read.
 import random
 import sim
 import tasks
@@ -14,15 +15,14 @@ import ./scenes/helpers/players {
   wait_until,
 }
 import ./scenes/helpers/screens {
-  drawn_at, has_empty_wall, invitation, nobody_joined, only_a_try, out_of_time, shutting_down,
-  too_quiet, wall_of,
+  drawn_at, has_empty_wall, invitation, only_a_try, out_of_time, shutting_down, wall_of,
 }
 import ./work { Trade }
 
 const arguments: [Str] = ["--listen", "127.0.0.1:8090"]
 
 // Every option has its default, so each game gets a new deal.
-fn with_server(scenario: fn()) { scenarios.run(main, settings: arguments, scenario) }
+pub fn with_server(scenario: fn()) { scenarios.run(main, settings: arguments, scenario) }
 
 // For a test that needs to know the wall and the jobs.
 fn on_seed_1(scenario: fn()) {
@@ -30,7 +30,7 @@ fn on_seed_1(scenario: fn()) {
 }
 
 // For a test in which the length of a turn matters. This is on seed 1 too.
-fn with_turns_of(length: Duration, scenario: fn()) {
+pub fn with_turns_of(length: Duration, scenario: fn()) {
   seconds = "{length.seconds()}"
   scenarios.run(main, settings: arguments + ["--seed", "1", "--turn-seconds", seconds], scenario)
 }
@@ -44,13 +44,13 @@ fn with_deal(dealt: Deal, scenario: fn()) {
 }
 
 // A time in a two-second turn, which leaves a line long enough to arrive.
-type Millis = Int where 5 <= it <= 1990
-type Spell = Int where 0 <= it <= 3000
-type Few = Int where 0 <= it <= 3
+pub type Millis = Int where 5 <= it <= 1990
+pub type Spell = Int where 0 <= it <= 3000
+pub type Few = Int where 0 <= it <= 3
 
 // From `start` milliseconds into a turn, other people's work keeps the server busy for a few spells
 // of `length` milliseconds. Its other tasks only run between those.
-data HoldUp { start: Millis, length: Spell, spells: Few }
+pub data HoldUp { start: Millis, length: Spell, spells: Few }
 
 fn HoldUp.run(self) {
   _ = tasks.sleep(@start * 1ms)
@@ -62,7 +62,7 @@ fn HoldUp.run(self) {
 
 // The hold-up's time counts from `lead_time` after the server's launch, which the scenario is
 // given.
-fn with_hold_up(hold_up: HoldUp, lead_time: Duration, scenario: fn(Checkpoint)) {
+pub fn with_hold_up(hold_up: HoldUp, lead_time: Duration, scenario: fn(Checkpoint)) {
   launch = checkpoint()
   sim.set_max_delay(0s)
   scenarios.run(
@@ -84,27 +84,6 @@ fn with_hold_up(hold_up: HoldUp, lead_time: Duration, scenario: fn(Checkpoint)) 
 }
 
 const won_by_passing = "Game over: both players passed.\nThe electrician wins.\n{invitation}"
-
-test "a visitor is greeted, is forgiven a typo, and can quit" with scenarios {
-  with_server(() => {
-    expect receive("ann").starts_with("Welcome to Pipes and Wires.\n")
-    expect send("ann", "qiut\n").starts_with("Sorry, that isn't a command.")
-
-    reply = write_bytes("ann", "quit\r\n", 1s)
-    expect reply.bytes() == "Goodbye.\n"
-    expect reply.is_closed()
-  })
-}
-
-test "a visitor can read the commands and the rules" with scenarios {
-  with_server(() => {
-    expect send("ann", "help\n").contains("join ROOM")
-    expect send("ann", "rules\n").contains("never rises")
-    expect send("ann", "help\n").contains("disconnected ten minutes after your last")
-    expect send("ann", "rules\n").contains("If your time runs out, you lose")
-    expect send("ann", "rules\n").contains("ten free turns")
-  })
-}
 
 test "two players are paired, take turns and see each other's moves" with scenarios {
   with_server(() => {
@@ -256,16 +235,6 @@ test "a blocked piece is explained to its player alone, who keeps the turn" with
   })
 }
 
-test "a room only pairs those who name it, and nobody plays themselves" with scenarios {
-  with_server(() => {
-    expect not send("ann", "join\njoin\njoin attic\n").contains("You are")
-    expect send("bob", "join\n").ends_with("Waiting for someone to join you.\n")
-    expect send("cat", "join ATTIC\n").contains("You are the electrician.")
-    expect receive("ann").contains("You are the plumber.")
-    expect send("bob", "pass\n") == "Sorry, you aren't in a game.\n"
-  })
-}
-
 test "a player who leaves loses, and the winner can play a new deal" with scenarios {
   with_server(() => {
     first = start_game().screen
@@ -293,26 +262,6 @@ test "a player who is behind with their reading still hears how the game ended" 
     _ = write_bytes("ann", "\n".repeat(each(30..45)), 0s)
     _ = send("bob", "resign\n")
     expect receive("ann").contains("You win.\n")
-  })
-}
-
-test "nobody is paired with a player who has left" with scenarios {
-  with_server(() => {
-    _ = send("ann", "join\n")
-    close("ann")
-    expect send("bob", "join\n").ends_with("Waiting for someone to join you.\n")
-  })
-}
-
-test "players who join at once are each put in one game" with scenarios {
-  with_server(() => {
-    heard = simulate(
-      only: [],
-      () => tasks.map_index(5, i => send("player-{i}", "join\n") + receive("player-{i}")),
-    )
-    expect heard.count(text => text.contains("You are the plumber.")) == 2
-    expect heard.count(text => text.contains("You are the electrician.")) == 2
-    expect heard.all(text => text.count("You are the") <= 1)
   })
 }
 
@@ -393,62 +342,6 @@ test "a shutdown decides no game, whatever the players have typed or go on to ty
   })
 }
 
-test "an endless line ends the connection" with scenarios {
-  with_server(() => {
-    _ = receive("ann")
-    expect send("ann", "x".repeat(2000)) == "That line is too long. Goodbye.\n"
-  })
-}
-
-test "a line may have 1,024 bytes, and no more" with scenarios {
-  with_server(() => {
-    _ = receive("ann")
-    newline = each("\n", "\r\n")
-    expect send("ann", "look".pad_end(1024) + newline) == invitation
-    expect send("ann", "look".pad_end(1025) + newline) == "That line is too long. Goodbye.\n"
-  })
-}
-
-test "a silent visitor is dropped after ten minutes" with scenarios {
-  with_server(() => {
-    _ = receive("ann")
-    wait(9m)
-    expect receive("ann") == ""
-    wait(1m)
-    expect receive("ann") == "You've been quiet for too long. Goodbye.\n"
-  })
-}
-
-test "a visitor's ten minutes start again with each line" with scenarios {
-  with_server(() => {
-    _ = receive("ann")
-    wait(9m)
-    _ = send("ann", each("look\n", "qiut\n"))
-    expect_dropped_after(10m, "ann")
-  })
-}
-
-test "a player may wait for a rival for as long as they keep typing" with scenarios {
-  with_server(() => {
-    for line in ["join", "", "qiut", "pass", "try J1 J4", "help", "join attic", "join"] {
-      expect not send("ann", "{line}\n").contains("Goodbye")
-      wait(599s)
-    }
-
-    expect send("bob", "join\n").contains("You are the electrician.")
-    expect receive("ann").contains("You are the plumber.")
-  })
-}
-
-test "a stall in the middle of a line ends the connection, and any wait" with scenarios {
-  with_server(() => {
-    (text, goodbye) = each(("jo", too_quiet), ("join\nlo", nobody_joined))
-    _ = send("ann", text)
-    expect_dropped_after(10m, "ann", goodbye)
-    expect send("bob", "join\n").ends_with("Waiting for someone to join you.\n")
-  })
-}
-
 test "a player who stalls in the middle of a line loses when their turn is up" with scenarios {
   with_turns_of(1h, () => {
     start = start_game().time
@@ -480,39 +373,6 @@ test "a slow line counts if it ends within the turn" with scenarios {
     }
 
     expect send("ann", "G1\n").contains("You laid pipe from J1 to G1.")
-  })
-}
-
-test "a player whose game ends after a long wait can accept the invitation to join" with scenarios {
-  with_turns_of(1h, () => {
-    _ = start_game()
-    _ = send("ann", "pass\n")
-    wait(11m)
-    (line, result) = each(
-      ("pass\n", "both players passed.\nIt's a draw."),
-      ("resign\n", "the electrician walked off the job.\nYou win."),
-    )
-    expect send("bob", line).ends_with(invitation)
-    expect receive("ann").ends_with("Game over: {result}\n{invitation}")
-    expect send("ann", "join\n") == "Waiting for someone to join you.\n"
-    expect_dropped_after(10m, "bob")
-  })
-}
-
-test "a player has ten minutes after a game, however it ends and however long they waited"
-    with scenarios {
-  set_time_limit(120s)
-  with_turns_of(1h, () => {
-    _ = send("ann", "join\n")
-    wait(each(0s, 9m))
-    _ = send("bob", "join\n")
-    last_line = each("pass\n", "resign\n", "quit\n", "")
-    if last_line == "pass\n" { _ = send("ann", "pass\n") }
-    wait(each(0s, 4m, 59m))
-
-    if last_line.is_empty() { close("bob") } else { _ = send("bob", last_line) }
-    expect receive("ann").ends_with(invitation)
-    expect_dropped_after(10m, "ann")
   })
 }
 
@@ -687,64 +547,10 @@ test "a turn's length has to be from 2 to 3600 seconds" with scenarios {
   })
 }
 
-test "an abandoned wait ends and empties its room, but a game lifts that limit" with scenarios {
-  with_turns_of(1h, () => {
-    start = checkpoint()
-    _ = send("ann", "join attic\n")
-    wait_until(9m, start)
-    _ = send("ann", "look\n")
-    expect_dropped_after(10m, "ann", nobody_joined)
-
-    expect send("bob", "join attic\n").ends_with("Waiting for someone to join you.\n")
-    _ = send("cat", each("", "join cellar\n"))
-    wait(9m)
-    expect send("cat", "join attic\n").contains("You are the electrician.")
-    wait(30m)
-    expect send("bob", "pass\n").contains("You passed.")
-    expect receive("cat").contains("The plumber passed.")
-  })
-}
-
-test "only a whole line restarts a wait" with scenarios {
-  with_server(() => {
-    _ = send("ann", "join\n")
-    wait(4m)
-    _ = send("ann", "lo")
-    expect_dropped_after(6m, "ann", nobody_joined)
-  })
-}
-
-test "a wait that ends just as someone joins or types has one outcome" with scenarios {
-  set_time_limit(120s)
-  with_server(() => {
-    line = each("", "join\n")
-    _ = receive("ann")
-    start = checkpoint()
-    _ = send("ann", "join\n")
-    wait(9m)
-    _ = receive("bob")
-    wait_until(10m + each(-2..=2) * 1ms, start)
-    (ann, bob) =
-      tasks.all(() => send_and_listen("ann", line), () => send_and_listen("bob", "join\n"))
-    if ann == nobody_joined {
-      expect bob == "Waiting for someone to join you.\n"
-    } else {
-      expect ann.contains("You are the plumber.") and not ann.contains("Goodbye")
-      expect bob.ends_with("Waiting for the plumber.\n")
-    }
-  })
-}
-
 fn electricians_moves(heard: Str) -> List<Text> {
   heard.lines()
     .filter(line => line.starts_with("The electrician laid") or line == "The electrician passed.")
     .map(line => "{line}")
-}
-
-test "the greeting and the help tell of solo" with scenarios {
-  with_server(() => {
-    expect receive("ann").contains(`"solo"`) and send("ann", "help\n").contains("\nsolo ")
-  })
 }
 
 test "the apprentice finishes all of its jobs, the quickest first" with scenarios {
@@ -792,25 +598,6 @@ test "the master passes as soon as that wins" with scenarios {
     expect replies[..last].all(reply => reply.contains("The electrician laid wire"))
     expect replies.find_where(reply => reply.contains("The electrician joined")) == last - 1
     expect replies[last].ends_with(won_by_passing)
-  })
-}
-
-test "a mistyped solo keeps a wait, and a good one ends it and its limit" with scenarios {
-  with_turns_of(1h, () => {
-    _ = send("ann", "join attic\n")
-    for line in ["solo wizard", "solo plumber electrician", "solo master master"] {
-      expect send("ann", "{line}\n")
-        == "Sorry, name a trade, a level or both, as in \"solo electrician master\".\n"
-    }
-
-    expect send("ann", "look\n") == "Waiting for someone to join you.\n"
-    expect send("ann", each("solo\n", "solo electrician\n")).ends_with("Your turn.\n")
-    expect send("bob", "join attic\n").ends_with("Waiting for someone to join you.\n")
-    expect send("cat", "join\n").ends_with("Waiting for someone to join you.\n")
-    wait(11m)
-    for line in ["solo\n", "join attic\n"] {
-      expect send("ann", line) == "Sorry, you're already in a game.\n"
-    }
   })
 }
 
@@ -878,10 +665,6 @@ test "a game against the computer doesn't hold up a shutdown, and isn't decided 
     expect since.exit_codes() == [0] and time_since(since) < 1s
     expect receive("ann") == shutting_down
   })
-}
-
-test "the help tells of try" with scenarios {
-  with_server(() => { expect send("ann", "help\n").contains("\ntry J1 G1 ") })
 }
 
 test "a try is shown to its player alone, and lays nothing" with scenarios {
@@ -1149,16 +932,6 @@ test "a player who sends no move loses on time, however the server is held up" (
     expect receive_last_screen(rival).ends_with(out_of_time(mover, "You win."))
     expect 2s <= time_since(start) <= 2.5s + hold_up.spells * hold_up.length * 1ms
     expect (heard + receive_last_screen(name)).count("Game over") == 1
-  })
-}
-
-test "a line that arrives in time keeps a wait, though the server is held up" with scenarios {
-  with_hold_up(HoldUp { start: 5, length: 3000, spells: 3 }, 10m, launch => {
-    wait_until(2s, launch)
-    _ = send("ann", "join\n")
-    wait_until(10m + 1s, launch)
-    reply = write_bytes("ann", "look\n", 1m)
-    expect reply.bytes() == "Waiting for someone to join you.\n" and not reply.is_closed()
   })
 }
 
