@@ -8,12 +8,9 @@ import ./game { Game, View }
 import ./helpers { random_piece, spot, useful_piece }
 import ./job { Job }
 import ./scenes/helpers/players {
-  pass_to_the_end, receive, receive_last_screen, send, send_and_listen, send_at, seven_moves,
-  start_game, start_game_from, time_since,
+  pass_to_the_end, receive, send, send_and_listen, seven_moves, start_game, start_game_from,
 }
-import ./scenes/helpers/screens {
-  drawn_at, has_empty_wall, invitation, only_a_try, out_of_time, wall_of,
-}
+import ./scenes/helpers/screens { drawn_at, has_empty_wall, invitation, only_a_try, wall_of }
 import ./work { Trade }
 
 const arguments: [Str] = ["--listen", "127.0.0.1:8090"]
@@ -33,7 +30,7 @@ pub fn with_turns_of(length: Duration, scenario: fn()) {
 }
 
 // The turns are long, since each line of a scripted game takes seconds, and many may be refused.
-fn with_deal(dealt: Deal, scenario: fn()) {
+pub fn with_deal(dealt: Deal, scenario: fn()) {
   scenarios.run(() => {
     serve(cli.read<Options>("test").listen, dealt, 3600)
     0
@@ -79,8 +76,6 @@ pub fn with_hold_up(hold_up: HoldUp, lead_time: Duration, scenario: fn(Checkpoin
     () => scenario(launch),
   )
 }
-
-const won_by_passing = "Game over: both players passed.\nThe electrician wins.\n{invitation}"
 
 test "two players are paired, take turns and see each other's moves" with scenarios {
   with_server(() => {
@@ -279,106 +274,6 @@ test "a turn's length has to be from 2 to 3600 seconds" with scenarios {
     length = each("1", "3601", "soon", "0", "-5", "2.5")
     ended = scenarios.run_command("{arguments.join(" ")} --turn-seconds {length}")
     expect ended.exit_code == 2 and ended.stdout == ""
-  })
-}
-
-fn electricians_moves(heard: Str) -> List<Text> {
-  heard.lines()
-    .filter(line => line.starts_with("The electrician laid") or line == "The electrician passed.")
-    .map(line => "{line}")
-}
-
-test "the apprentice finishes all of its jobs, the quickest first" with scenarios {
-  on_seed_1(() => {
-    expect send("ann", "solo\n").ends_with("""
-
-      Your rival is the computer, playing as an apprentice.
-      You have 300 seconds for each turn.
-      Your jobs: M5 for 2 (open), O4 for 2 (open), S6 for 3 (open).
-      Score: you 0, the electrician 0.
-      Your turn.
-
-      """)
-
-    replies = pass_to_the_end("ann")
-    expect ["J6", "J5", "J4"].any(to => replies[0].contains("laid wire from J7 to {to}."))
-    expect replies[2].contains("The electrician joined the outlet at M3, for 2 points!")
-    finished =
-      replies.find_where(reply => reply.contains("electrician 7.")) else panic("it stopped")
-    expect replies[..finished + 1].all(reply => reply.contains("The electrician laid wire"))
-    expect electricians_moves(replies[finished + 1..].join("")) == ["The electrician passed."]
-    expect replies[finished + 1].ends_with("Score: you 0, the electrician 7.\n{won_by_passing}")
-  })
-}
-
-test "a computer that's the plumber starts by itself, and a game can be replayed" with scenarios {
-  on_seed_1(() => {
-    _ = receive("ann")
-    lines = ["SOLO Apprentice Electrician\n", "pass\n", "pass\n", "resign\n"]
-    heard = lines.map(line => send("ann", line))
-    (first, rest) = heard[0].cut_text("Waiting for the plumber.\n")
-    second = rest else panic("there's no first screen")
-    expect has_empty_wall(first) and not has_empty_wall(second)
-    expect second.count("The plumber laid pipe") == 1 and second.ends_with("Your turn.\n")
-    expect ["M5", "O4"].any(sink => heard[2].contains("joined the sink at {sink}, for 2 points!"))
-    expect lines.map(line => send("ann", line)) == heard
-  })
-}
-
-test "the master passes as soon as that wins" with scenarios {
-  on_seed_1(() => {
-    expect send("ann", "solo master\n").contains("Your rival is the computer, playing as a master.")
-    replies = pass_to_the_end("ann")
-    last = replies.size - 1
-    expect replies[..last].all(reply => reply.contains("The electrician laid wire"))
-    expect replies.find_where(reply => reply.contains("The electrician joined")) == last - 1
-    expect replies[last].ends_with(won_by_passing)
-  })
-}
-
-test "a computer's move never lands in the next game" with scenarios {
-  on_seed_1(() => {
-    _ = send("bob", "join\n")
-    (next, prompt) =
-      each(("solo plumber master", "Your turn.\n"), ("join", "Waiting for the plumber.\n"))
-    heard =
-      simulate(only: [], () => send_and_listen("ann", "solo electrician master\nresign\n{next}\n"))
-    expect heard.count("Game over") == 1
-    expect heard.contains("Game over: the electrician walked off the job.")
-    screen = send("ann", "look\n")
-    expect has_empty_wall(screen) and screen.ends_with(prompt)
-  })
-}
-
-test "the computer makes the same moves, whichever of the player's fixtures are jobs"
-    with scenarios {
-  level = each("apprentice", "master")
-  dealt = deal.from_seed(1)
-  decoys = ["F5", "G5", "C6"].map(name => Job { trade: :plumber, fixture: spot(name) })
-  twin = Deal { ..dealt, jobs: decoys + dealt.jobs.filter(each => each.trade is :electrician) }
-  var games = List<List<Text>>()
-  for each in [dealt, twin] {
-    with_deal(each, () => {
-      heard = send("ann", "solo {level}\nJ1 J4\n") + pass_to_the_end("ann").join("")
-      games.push(electricians_moves(heard))
-    })
-  }
-
-  count = min(games[0].size, games[1].size)
-  expect count >= 4 and games[0][..count] == games[1][..count]
-}
-
-test "players who take on the computer at once each get a game of their own" with scenarios {
-  on_seed_1(() => {
-    alone = send_and_listen("ann", "solo electrician\n")
-    heard = simulate(only: [], () => tasks.map(["bob", "cat", "dan"], name => {
-      send_and_listen(
-        name,
-        if name == "dan" { "solo electrician\nquit\n" } else { "solo electrician\n" },
-      )
-    }))
-
-    expect heard[0] == alone and heard[1] == alone and heard[2].ends_with("Goodbye.\n")
   })
 }
 
@@ -646,94 +541,5 @@ test "a player has ten free turns against the computer too" with scenarios {
     }
 
     expect send("ann", "{ten_pipes[9]}\n").ends_with("{ten_free_turns}It's a draw.\n{invitation}")
-  })
-}
-
-fn out_of_turn(mover: Trade) -> Text { "Sorry, it's the {mover}'s turn.\n" }
-
-test "moves that come with an accepted one are out of turn against the computer" with scenarios {
-  on_seed_1(() => {
-    _ = send("ann", "solo\n")
-    heard =
-      simulate(only: [], () => send_and_listen("ann", "J1 J4\nlook\nJ1 G1\ntry J1 G1\npass\n"))
-    (before, rest) = heard.cut_text(out_of_turn(:electrician).repeat(3))
-    after = rest else panic("three lines weren't refused")
-    expect before.contains("You laid pipe from J1 to J4.")
-    expect after.contains("The electrician laid wire from J7 to J4.")
-    expect after.ends_with("Your turn.\n") and drawn_at(after, "G1") == " · "
-  })
-}
-
-test "a move that comes with a solo in which the computer starts is out of turn" with scenarios {
-  on_seed_1(() => {
-    heard = simulate(only: [], () => send_and_listen("ann", "solo electrician\nJ7 J4\n"))
-    expect heard.contains("Waiting for the plumber.\n" + out_of_turn(:plumber))
-    expect heard.ends_with("Your turn.\n") and not heard.contains("laid wire")
-  })
-}
-
-test "a line that's finished after the computer's move is in turn" with scenarios {
-  on_seed_1(() => {
-    _ = send("ann", "solo\n")
-    expect send("ann", "J1 J4\nJ1 G").contains("The electrician laid wire from J7 to J4.")
-    expect send("ann", "1\n").contains("You laid pipe from J1 to G1.")
-  })
-}
-
-table TypedAhead | line: Str {
-  piece          | "J1 G1"
-  wire           | "J7 G7"
-  pass           | "pass"
-  try_piece      | "try J1 G1"
-}
-
-// A simulated client doesn't read until its write is over, so larger ones are tried in test/.
-type Padding = Int where 0 <= it <= 60
-
-// Each move is behind some long lines. Enough of those fill the connection, or the read-ahead.
-test "no move that comes with the line before the computer's turn is played after it" (
-  trade: Trade,
-  is_master: Bool,
-  moves: [(Padding, TypedAhead); 2],
-  unread_for: Millis,
-  spells: Few,
-) with scenarios {
-  solo = "solo {trade} {if is_master { "master" } else { "apprentice" }}\n"
-  var lines = if trade is :plumber { "{solo}J1 J4\n" } else { solo }
-  for (padding, move) in moves {
-    lines.add("{"look".pad_end(1000)}\n".repeat(padding) + "{move.line}\n")
-  }
-
-  with_hold_up(HoldUp { start: 5, length: 200, spells }, 10s, launch => {
-    _ = receive("ann")
-    var heard = send_at(10s, launch, "ann", lines)
-    wait(unread_for * 1ms)
-    heard.add(receive_last_screen("ann"))
-    expect heard.count(out_of_turn(trade.rival())) == moves.size
-    expect heard.count("You laid") == Int(trade is :plumber)
-    expect not heard.contains("You passed") and not heard.contains("You would")
-
-    // The computer moved once, within a second, and then the player's two seconds ran out.
-    expect heard.count("The {trade.rival()} laid") == 1
-    expect heard.contains(out_of_time(trade, "The {trade.rival()} wins."))
-    expect time_since(launch) <= 13s + spells * 200ms
-  })
-}
-
-test "a move in answer to the computer's counts, though early lines are unanswered" with scenarios {
-  on_seed_1(() => {
-    _ = send("ann", "solo\n")
-    _ = write_bytes("ann", "J1 J4\n" + "look\n".repeat(100) + "J1 K1\nJ1 G", 0s)
-    wait(1s)
-    heard = send_and_listen("ann", "1\n")
-    expect heard.count(out_of_turn(:electrician)) == 1 and not heard.contains("from J1 to K1")
-    expect heard.contains("You laid pipe from J1 to G1.")
-  })
-}
-
-test "lines that were early in one game aren't in the next" with scenarios {
-  on_seed_1(() => {
-    heard = send_and_listen("ann", "solo electrician\nresign\nsolo\nJ1 J4\n")
-    expect heard.contains("You laid pipe from J1 to J4.")
   })
 }
