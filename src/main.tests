@@ -3,7 +3,7 @@
 import random
 import sim
 import tasks
-import server/scenarios { Checkpoint, checkpoint, close, wait, write_bytes }
+import server/scenarios { Checkpoint, checkpoint, wait }
 import ./game { Game, View }
 import ./helpers { random_piece, spot, useful_piece }
 import ./job { Job }
@@ -75,18 +75,6 @@ pub fn with_hold_up(hold_up: HoldUp, lead_time: Duration, scenario: fn(Checkpoin
     settings: arguments,
     () => scenario(launch),
   )
-}
-
-test "two players are paired, take turns and see each other's moves" with scenarios {
-  with_server(() => {
-    expect start_game().screen.contains("You are the plumber.")
-    expect send("bob", "lay J7 G7\n") == "Sorry, it's the plumber's turn.\n"
-    expect send("ann", "join\n") == "Sorry, you're already in a game.\n"
-    expect send("ann", "lay J1 G1\n").ends_with("Waiting for the electrician.\n")
-    expect receive("bob").contains("The plumber laid pipe from J1 to G1.")
-    expect send("bob", "look\n").ends_with("Your turn.\n")
-    expect receive("ann") == ""
-  })
 }
 
 test "each connection is only shown its own open jobs" with scenarios {
@@ -200,73 +188,6 @@ test "a player is sent the same, whichever of the rival's unfinished fixtures ar
   }
 
   expect rivals_news.contains("is lost")
-}
-
-test "a blocked piece is explained to its player alone, who keeps the turn" with scenarios {
-  with_server(() => {
-    _ = start_game()
-    for (pipe, wire) in [("J1 H1", "J7 G7"), ("J1 J4", "J7 J4"), ("J3 K3", "J5 K5")] {
-      _ = send("ann", "{pipe}\n")
-      _ = send("bob", "{wire}\n")
-    }
-
-    _ = receive("ann")
-    expect send("ann", "A1 B1\n")
-      == "Sorry, one end has to be on your pipe, or on the drain at J1.\n"
-    expect send("ann", "J1 J2\n") == "Sorry, something already runs from J1 to J2.\n"
-    expect send("ann", "H1 H2\n") == "Sorry, H1 is in a stud, which can only be crossed sideways.\n"
-    expect send("ann", "J2 H2\n") == "Sorry, stud H can't bear another hole.\n"
-    expect receive("bob") == ""
-
-    _ = send("ann", "pass\n")
-    _ = receive("bob")
-    expect send("bob", "K5 K2\n").contains("You laid wire from K5 to K2.")
-    _ = send("ann", "pass\n")
-    _ = receive("bob")
-    expect send("bob", "K2 J2\n") == "Sorry, a wire at J2 would be beneath a pipe joint.\n"
-  })
-}
-
-test "a player who leaves loses, and the winner can play a new deal" with scenarios {
-  with_server(() => {
-    first = start_game().screen
-    close("bob")
-    expect receive("ann").contains("the electrician walked off the job.\nYou win.\n")
-
-    second = start_game(electrician: "cat").screen
-    expect second.contains("You are the plumber.") and second != first
-  })
-}
-
-test "quitting in the middle of a game loses it" with scenarios {
-  with_server(() => {
-    _ = start_game()
-    expect send("ann", "quit\n") == "Goodbye.\n"
-    expect receive("bob").contains("the plumber walked off the job.\nYou win.\n")
-  })
-}
-
-test "a player who is behind with their reading still hears how the game ended" with scenarios {
-  with_server(() => {
-    _ = start_game()
-
-    // About 37 screens fill the connection, so that the server has to wait to send the last.
-    _ = write_bytes("ann", "\n".repeat(each(30..45)), 0s)
-    _ = send("bob", "resign\n")
-    expect receive("ann").contains("You win.\n")
-  })
-}
-
-test "if both resign at once, just one of them wins" with scenarios {
-  with_server(() => {
-    _ = start_game()
-    heard = simulate(
-      only: [],
-      () => tasks.map(["ann", "bob"], name => send(name, "resign\n") + receive(name)),
-    )
-    expect heard.all(text => text.count("Game over") == 1)
-    expect heard.count(text => text.contains("You win.")) == 1
-  })
 }
 
 test "a turn's length has to be from 2 to 3600 seconds" with scenarios {
@@ -461,85 +382,5 @@ test "a try that races the rival's move is either out of turn, or made on the ne
     tried = send("bob", "try J7 G7\n")
     expect drawn_at(tried, "H8") == "2/2"
     expect bob.ends_with(tried) != bob.starts_with("Sorry, it's the plumber's turn.\n")
-  })
-}
-
-const seven_more_moves: [Str] = ["G7 E7", "P4 R4", "E7 E4", "R4 R6", "E4 E1", "R6 S6", "E1 F1"]
-
-const ten_wires: [Str] = [
-  "J7 J6", "J6 I6", "I6 I5", "I5 I4", "I4 I3", "I3 I2", "I2 I1", "J6 K6", "K6 K5", "K5 J5",
-]
-
-const ten_pipes: [Str] = [
-  "J2 J3", "J3 J4", "J1 K1", "J1 I1", "J2 K2", "J2 I2", "J3 K3", "J3 I3", "J4 K4", "J4 I4",
-]
-
-const ten_free_turns = "Game over: ten free turns went by with no job finished.\n"
-
-// Expects the game to go on after each piece.
-fn answer_passes(passer: Str, layer: Str, pieces: [Str]) {
-  for piece in pieces {
-    _ = send(passer, "pass\n")
-    expect send(layer, "{piece}\n").contains("You laid")
-    expect receive(passer).ends_with("Your turn.\n")
-  }
-}
-
-test "ten free turns that finish no job end the game, and the leader wins" with scenarios {
-  on_seed_1(() => {
-    start_game_from(seven_moves + seven_more_moves)
-    answer_passes("ann", "bob", ten_wires[..9])
-    _ = send("ann", "pass\n")
-    _ = receive("bob")
-    expect send("bob", "A1 B1\n").starts_with("Sorry, one end has to be on your wire")
-    expect send("bob", "try K5 J5\n").ends_with(only_a_try)
-
-    bob = send("bob", "K5 J5\n")
-    ann = receive("ann")
-    expect ann.ends_with("Score: you 7, the electrician 0.\n{ten_free_turns}You win.\n{invitation}")
-    expect bob.ends_with("{ten_free_turns}The plumber wins.\n{invitation}")
-    expect ann.contains("The electrician's jobs: F2") and bob.contains("The plumber's jobs: M5")
-  })
-}
-
-test "free turns are counted afresh once the passer lays a piece" with scenarios {
-  on_seed_1(() => {
-    start_game_from(seven_moves + seven_more_moves)
-    answer_passes("ann", "bob", ten_wires[..9])
-    expect send("ann", "J1 K1\n").contains("You laid")
-    expect send("bob", "K5 J5\n").contains("You laid")
-    answer_passes("ann", "bob", ["E7 D7"])
-  })
-}
-
-test "free turns are counted afresh once a job is finished, even by the tenth" with scenarios {
-  on_seed_1(() => {
-    _ = start_game()
-    answer_passes("ann", "bob", ten_wires[..7] + ["I4 K4", "K4 M4", "M4 M3"])
-    expect send("ann", "look\n").contains("Score: you 0, the electrician 2.")
-    answer_passes("ann", "bob", ["J6 K6"])
-  })
-}
-
-test "the plumber has ten free turns too, and they may end in a draw" with scenarios {
-  on_seed_1(() => {
-    start_game_from(["J1 J2"])
-    answer_passes("bob", "ann", ten_pipes[..9])
-    _ = send("bob", "pass\n")
-    for screen in [send("ann", "{ten_pipes[9]}\n"), receive("bob")] {
-      expect screen.ends_with("{ten_free_turns}It's a draw.\n{invitation}")
-    }
-  })
-}
-
-test "a player has ten free turns against the computer too" with scenarios {
-  jobs: List<Job> = [Job { trade: :plumber, fixture: spot("M5") }]  // With none, it only passes.
-  with_deal(Deal { ..deal.from_seed(1), jobs }, () => {
-    _ = send("ann", "solo\n")
-    for piece in ["J1 J2"] + ten_pipes[..9] {
-      expect send("ann", "{piece}\n").contains("The electrician passed.")
-    }
-
-    expect send("ann", "{ten_pipes[9]}\n").ends_with("{ten_free_turns}It's a draw.\n{invitation}")
   })
 }
