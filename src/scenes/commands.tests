@@ -50,3 +50,14 @@ test "a line may have 1,024 bytes, and no more" with scenarios {
     expect send("ann", "look".pad_end(1025) + newline) == "That line is too long. Goodbye.\n"
   })
 }
+
+test "the lines before one that ends the connection are answered, and none after it"
+    with scenarios {
+  with_server(() => {
+    _ = receive("ann")
+    (rest, goodbye) =
+      each(("quit\nhelp\n", "Goodbye.\n"), ("x".repeat(2000), "That line is too long. Goodbye.\n"))
+    reply = write_bytes("ann", "look\n{rest}", 1s)
+    expect reply.bytes() == invitation + goodbye and reply.is_closed()
+  })
+}

@@ -22,6 +22,21 @@ test "moves that come with an accepted one are out of turn against the computer"
   })
 }
 
+test "a refused move makes no line early, and an early mistake gets its own answer" with scenarios {
+  on_seed_1(() => {
+    expect send("ann", "solo\n").ends_with("Your turn.\n")
+    heard = simulate(only: [], () => send_and_listen("ann", "A1 B1\nJ1 J4\nJ1 J9\nJ1 G1\n"))
+    news = heard.lines().filter(line => line.starts_with("Sorry") or line.contains(" laid "))
+    expect news == [
+      "Sorry, one end has to be on your pipe, or on the drain at J1.",
+      "You laid pipe from J1 to J4.",
+      "Sorry, a spot is a letter from A to S and a number from 1 to 7, such as J1.",
+      "Sorry, it's the electrician's turn.",
+      "The electrician laid wire from J7 to J4.",
+    ]
+  })
+}
+
 test "a move that comes with a solo in which the computer starts is out of turn" with scenarios {
   on_seed_1(() => {
     heard = simulate(only: [], () => send_and_listen("ann", "solo electrician\nJ7 J4\n"))

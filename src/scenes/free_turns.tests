@@ -4,7 +4,7 @@ import ../deal { Deal }
 import ../helpers { spot }
 import ../job { Job }
 import ../main { on_seed_1, with_deal }
-import ./helpers/players { receive, send, seven_moves, start_game, start_game_from }
+import ./helpers/players { level_game, receive, send, seven_moves, start_game, start_game_from }
 import ./helpers/screens { invitation, only_a_try }
 
 const seven_more_moves: [Str] = ["G7 E7", "P4 R4", "E7 E4", "R4 R6", "E4 E1", "R6 S6", "E1 F1"]
@@ -42,6 +42,19 @@ test "ten free turns that finish no job end the game, and the leader wins" with 
     expect ann.ends_with("Score: you 7, the electrician 0.\n{ten_free_turns}You win.\n{invitation}")
     expect bob.ends_with("{ten_free_turns}The plumber wins.\n{invitation}")
     expect ann.contains("The electrician's jobs: F2") and bob.contains("The plumber's jobs: M5")
+  })
+}
+
+test "ten free turns at a level score go to whoever had it first" with scenarios {
+  on_seed_1(() => {
+    start_game_from(level_game)
+    answer_passes("ann", "bob", [
+      "J7 K7", "K7 K6", "J7 I7", "I7 I6", "M6 M7", "M7 N7", "N7 N6", "N7 O7", "O7 O6",
+    ])
+    _ = send("ann", "pass\n")
+    reason = "as the first to that score.\n{invitation}"
+    expect send("bob", "O6 N6\n").ends_with("{ten_free_turns}The plumber wins, {reason}")
+    expect receive("ann").ends_with("{ten_free_turns}You win, {reason}")
   })
 }
 

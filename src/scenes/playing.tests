@@ -1,8 +1,9 @@
 // Two people take turns, until one of them resigns or leaves.
 import tasks
 import server/scenarios { close, write_bytes }
-import ../main { with_server }
-import ./helpers/players { receive, send, start_game }
+import ../main { on_seed_1, with_server }
+import ./helpers/players { level_game, receive, send, start_game, start_game_from }
+import ./helpers/screens { invitation }
 
 test "two players are paired, take turns and see each other's moves" with scenarios {
   with_server(() => {
@@ -38,6 +39,16 @@ test "a blocked piece is explained to its player alone, who keeps the turn" with
     _ = send("ann", "pass\n")
     _ = receive("bob")
     expect send("bob", "K2 J2\n") == "Sorry, a wire at J2 would be beneath a pipe joint.\n"
+  })
+}
+
+test "resigning at a level score loses, even for whoever had it first" with scenarios {
+  on_seed_1(() => {
+    start_game_from(level_game)
+    ending = "Game over: the plumber walked off the job.\n"
+    expect send("ann", "resign\n")
+      .ends_with("Score: you 2, the electrician 2.\n{ending}The electrician wins.\n{invitation}")
+    expect receive("bob").ends_with("{ending}You win.\n{invitation}")
   })
 }
 

@@ -3,7 +3,14 @@
 import server/scenarios { Checkpoint, checkpoint, wait, write_bytes, write_bytes_until }
 import ./screens { invitation, too_quiet }
 
+// On seed 1, the plumber then leads by 4 to 0, and the electrician has lost the outlet at M3.
 pub const seven_moves: [Str] = ["J1 J4", "J7 M7", "J4 M4", "M7 P7", "M4 P4", "J7 G7", "M4 M5"]
+
+// On seed 1, each player then has 2 points, and the plumber had them first.
+pub const level_game: [Str] = [
+  "J1 J2", "J7 J6", "J2 J5", "J6 I6", "J5 M5", "J6 M6", "pass", "M6 N6", "pass", "N6 N3", "pass",
+  "N3 M3",
+]
 
 // Sends text on the named connection, which stays open, and returns what arrives within a second.
 pub fn send(connection: Str, text: Str) -> Text {
