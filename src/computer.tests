@@ -1,21 +1,9 @@
 import ./deal { Deal }
 import ./game { Game }
-import ./helpers { accepted_pieces, piece, spot, view_of, wall_with }
+import ./helpers { accepted_pieces, game_after, spot, view_of, wall_with }
 import ./job { Job }
 import ./wall { Wall }
 import ./work { Trade }
-
-// A game with these jobs, after these moves.
-fn game_after(built: Wall, fixtures: Str, moves: Str) -> Game {
-  jobs =
-    fixtures.words().map(name => Job { trade: built.fixtures[spot(name)], fixture: spot(name) })
-  var duel = Game(Deal { wall: built, jobs })
-  for word in moves.words() {
-    duel.play(duel.view(:plumber).turn, if word == "pass" { :pass } else { :lay(piece(word)) })
-  }
-
-  duel
-}
 
 fn wall_after_move(level: Level, view: View) -> Wall {
   :lay(chosen) = choose_move(level, view) else panic("it passed")
@@ -31,7 +19,7 @@ test "the master cuts off a fixture that the apprentice leaves alone" {
 
 test "the master takes a stud's last hole in time, and the apprentice doesn't" {
   level = each(Level.all)
-  duel = game_after(deal.from_seed(1).wall, "M5 F2 M3", "J1-J2 J7-J4 J2-M2 J4-M4 J1-H1")
+  duel = game_after("J1-J2 J7-J4 J2-M2 J4-M4 J1-H1", "M5 F2 M3", deal.from_seed(1).wall)
   guarded = wall_after_move(level, duel.view(:electrician))
   outlet = Job { trade: :electrician, fixture: spot("F2") }
   is_exposed = accepted_pieces(guarded, :plumber)
@@ -43,23 +31,22 @@ test "at a level score, the master only answers a pass with a pass if it got the
   built = deal.from_seed(1).wall
   jobs = "M5 O4 F2 M3"
   tied = "J1-J2 J7-J6 J2-J5 J6-I6 J5-M5 J6-M6 pass M6-N6 pass N6-N3 pass N3-M3"
-  expect choose_move(:master, game_after(built, jobs, "{tied} pass").view(:electrician)) is :lay(_)
-  expect choose_move(:master, game_after(built, jobs, "pass").view(:electrician)) is :lay(_)
-  expect choose_move(:master, game_after(built, jobs, tied).view(:plumber)) is :lay(_)
+  expect choose_move(:master, game_after("{tied} pass", jobs, built).view(:electrician)) is :lay(_)
+  expect choose_move(:master, game_after("pass", jobs, built).view(:electrician)) is :lay(_)
+  expect choose_move(:master, game_after(tied, jobs, built).view(:plumber)) is :lay(_)
 
-  view = game_after(built, jobs, "{tied} J1-K1 pass").view(:plumber)
+  view = game_after("{tied} J1-K1 pass", jobs, built).view(:plumber)
   expect view.score(:plumber) == 2 and view.score(:electrician) == 2
   expect choose_move(:master, view) is :pass and choose_move(:apprentice, view) is :lay(_)
 }
 
 test "with no open job, the master blocks until its rival passes" {
   moves = "pass J7-G7 pass G7-G6"
-  view = game_after(wall_with(), "F5", "{moves} J1-K1").view(:electrician)
+  view = game_after("{moves} J1-K1", "F5").view(:electrician)
   expect Job { trade: :plumber, fixture: spot("F5") }.status_on(wall_after_move(:master, view))
     is :lost
   expect choose_move(:apprentice, view) is :pass
-  expect choose_move(:master, game_after(wall_with(), "F5", "{moves} pass").view(:electrician))
-    is :pass
+  expect choose_move(:master, game_after("{moves} pass", "F5").view(:electrician)) is :pass
 }
 
 test "the master lays pieces until it scores against a rival who only passes, and then wins" {

@@ -1,18 +1,8 @@
-import ./helpers { piece, spot, wall_with }
+import ./helpers { game_after, piece, spot }
 
 fn sink() -> Job { Job { trade: :plumber, fixture: spot("F5") } }
 
 fn outlet() -> Job { Job { trade: :electrician, fixture: spot("N3") } }
-
-// Plays the moves in turn, the plumber's first, in a game with one job each.
-fn game_after(moves: Str) -> Game {
-  var game = Game(Deal { wall: wall_with(), jobs: [sink(), outlet()] })
-  for word in moves.words() {
-    game.play(game.turn, if word == "pass" { :pass } else { :lay(piece(word)) })
-  }
-
-  game
-}
 
 test "a move out of turn, or one that's blocked, changes nothing" {
   var game = game_after("J1-G1 J7-G7 J1-J2 pass")
@@ -41,7 +31,7 @@ test "the game ends when no job is open, and the higher score wins" {
 }
 
 test "a tenth free turn that leaves no job open ends the game for that reason" {
-  var game = Game(Deal { wall: wall_with(), jobs: [sink()] })
+  var game = game_after("", fixtures: "F5")
   wires = "J7-G7 G7-G6 J7-K7 K7-K6 K6-K5 K5-K4 K4-K3 K3-K2 K2-K1"
   (last, ending) = each(("G6-H6", Ending.no_open_jobs), ("J7-J6", Ending.stalled))
   for ends in "{wires} {last}".words() {

@@ -2,7 +2,7 @@
 import random
 import ./apprentice
 import ./deal { Deal }
-import ./game { Game, View }
+import ./game { Game, Move, View }
 import ./grid { Piece, Spot }
 import ./job { Job }
 import ./path
@@ -22,6 +22,24 @@ pub fn wall_with(pipes: Str = "", wires: Str = "") -> Wall {
   for ends in pipes.words() { built = built.with_piece(:plumber, piece(ends)) }
   for ends in wires.words() { built = built.with_piece(:electrician, piece(ends)) }
   built
+}
+
+// Reads "pass", "time_out" or a piece.
+pub fn move_named(word: Str) -> Move {
+  match word {
+    "pass" => :pass
+    "time_out" => :time_out
+    else => :lay(piece(word))
+  }
+}
+
+// Plays the moves in turn, the plumber's first, in a game whose jobs are the named fixtures.
+pub fn game_after(moves: Str, fixtures: Str = "F5 N3", built: Wall = wall_with()) -> Game {
+  jobs =
+    fixtures.words().map(name => Job { trade: built.fixtures[spot(name)], fixture: spot(name) })
+  var duel = Game(Deal { wall: built, jobs })
+  for word in moves.words() { duel.play(duel.view(:plumber).turn, move_named(word)) }
+  duel
 }
 
 // A piece of any length, in any direction, at any place. Most such pieces are refused.

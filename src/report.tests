@@ -1,32 +1,26 @@
-import ./deal { Deal }
-import ./helpers { piece, spot, wall_with }
-import ./job { Job }
+import ./helpers { game_after, move_named, piece, spot, wall_with }
 
-// What the viewer reads under the wall, after the last of these pieces, or after then trying one.
-fn last_report(viewer: Trade, pieces: Str, tried: Piece? = none) -> List<Text> {
-  jobs = wall_with().fixtures.map((fixture, trade) => Job { trade, fixture })
-  var duel = game.Game(Deal { wall: wall_with(), jobs }), text = opening(duel.view(viewer), 45)
-  for word in pieces.words() {
-    before = duel.view(viewer)
-    move: Move = match word {
-      "pass" => :pass
-      "stall" => :time_out
-      else => :lay(piece(word))
-    }
-
-    duel.play(before.turn, move)
-    text = after_move(before.turn, move, before, duel.view(viewer))
-  }
-
-  if tried is some(trial) {
-    text = after_try(trial, duel.view(viewer), duel.view(viewer).with_piece(trial))
-  }
-
+fn lines_under_wall(text: Str) -> List<Text> {
   (text.cut_text("\n\n").1 else panic("no blank line")).lines().map(line => "{line}")
 }
 
+// What the viewer reads of the last of these moves.
+fn last_report(viewer: Trade, moves: Str) -> List<Text> {
+  words = moves.words().list()
+  last = words.size - 1
+  before = game_after(words[..last].join(" ")).view(viewer)
+  after = game_after(moves).view(viewer)
+  lines_under_wall(after_move(before.turn, move_named(words[last]), before, after))
+}
+
+// What the viewer reads when they try a piece after these moves.
+fn try_report(viewer: Trade, moves: Str, ends: Str) -> List<Text> {
+  view = game_after(moves).view(viewer)
+  lines_under_wall(after_try(piece(ends), view, view.with_piece(piece(ends))))
+}
+
 test "the opening says what to do" {
-  expect last_report(:electrician, "") == [
+  expect lines_under_wall(opening(game_after("").view(:electrician), 45)) == [
     "You are the electrician. Join the outlets in [brackets] to the panel at J7.",
     `To lay a piece, name its ends, as in "lay J7 G7".`,
     "You have 45 seconds for each turn.",
@@ -73,7 +67,7 @@ test "a finished job is announced, and a tie is explained" {
 }
 
 test "a win on time at a level score isn't called a draw or a tie" {
-  expect last_report(:electrician, "stall") == [
+  expect last_report(:electrician, "time_out") == [
     "Your jobs: N3 for 2 (open).",
     "The plumber's jobs: F5 for 2 (open).",
     "Score: you 0, the plumber 0.",
@@ -84,7 +78,7 @@ test "a win on time at a level score isn't called a draw or a tie" {
 
 test "a try tells of a job that would be lost, unless it's lost already" {
   pieces = "J1-J4 J7-G7 J4-J6 pass"
-  expect last_report(:plumber, pieces, tried: piece("J6-H6")) == [
+  expect try_report(:plumber, pieces, "J6-H6") == [
     "You would lay pipe from J6 to H6.",
     "Your sink at F5 would be lost: no legal route would remain.",
     "Your jobs: F5 for 2 (lost).",
@@ -93,13 +87,13 @@ test "a try tells of a job that would be lost, unless it's lost already" {
     "Your turn.",
   ]
 
-  later = last_report(:plumber, "{pieces} J6-H6 pass", tried: piece("J1-K1"))
+  later = try_report(:plumber, "{pieces} J6-H6 pass", "J1-K1")
   expect later[..2] == ["You would lay pipe from J1 to K1.", "Your jobs: F5 for 2 (lost)."]
 }
 
 test "a try of the game's last piece tells of the job and the score, but not of the end" {
   pieces = "J1-G1 J7-M7 G1-F1 M7-N7 F1-F4 N7-N4 F4-F5"
-  expect last_report(:electrician, pieces, tried: piece("N4-N3")) == [
+  expect try_report(:electrician, pieces, "N4-N3") == [
     "You would lay wire from N4 to N3.",
     "You would join the outlet at N3, for 2 points.",
     "Your jobs: N3 for 2 (done).",

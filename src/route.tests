@@ -1,6 +1,5 @@
-import random
 import ./grid { Piece }
-import ./helpers { random_piece, spot, wall_with }
+import ./helpers { cluttered, spot, wall_with }
 
 fn can_drain(built: Wall) -> Bool { find(built, :plumber, spot("F5")) is not none }
 
@@ -41,13 +40,7 @@ test "a wire that has to double back needs two holes in one stud" {
 }
 
 test "on a cluttered wall, a route that's found can really be laid" (seed: u32, tries: u8) {
-  var rng = random.new(seed), built = wall_with()
-  for _ in 0..4 * Int(tries) {
-    for trade in Trade.all {
-      built = built.with_piece(trade, random_piece(edit rng)) catch _ { continue }
-    }
-  }
-
+  built = cluttered(wall_with(), seed, 4 * Int(tries))
   for fixture, trade in built.fixtures {
     spots = find(built, trade, fixture) else continue
     var finished = built
