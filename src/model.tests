@@ -232,12 +232,12 @@ fn expect_try_agrees(history: History, duel: Game, tried: View) {
 }
 
 // The chances that each move is a useful piece, a pass or a forfeit. The rest are random pieces.
-// In a one-sided game, one trade mostly passes.
+// A tardy player forfeits by running out of time. In a one-sided game, one trade mostly passes.
 table Style | useful: F64 | pass: F64 | forfeit: F64 {
   aimless   | 0.05        | 0.001     | 0.0
   eager     | 0.6         | 0.02      | 0.0
   restless  | 0.3         | 0.06      | 0.004
-  stalling  | 0.6         | 0.02      | 0.02
+  tardy     | 0.6         | 0.02      | 0.02
   one_sided | 0.05        | 0.0       | 0.0
 }
 
@@ -255,7 +255,7 @@ fn play_against_model(seed: Int, style: Style) -> History {
     if rng.chance(style.pass) { move = :pass }
     if style is :one_sided and Int(trade) == seed % 2 and rng.chance(0.6) { move = :pass }
     if rng.chance(style.forfeit) {
-      move = if style is :stalling { :time_out } else { :resign }
+      move = if style is :tardy { :time_out } else { :resign }
       if move is :resign and rng.chance(0.5) { trade = trade.rival() }
     }
 
@@ -294,11 +294,11 @@ test "the games against the model end in every way" {
   )
   expect Set.of(results).size == 5  // a draw, and each trade's wins on points and on a tie
 
-  stalled = List.filled_by(10, seed => play_against_model(seed, :stalling).ending())
-  expect Trade.all.all(trade => stalled.has(:timed_out(trade)))
+  tardy_endings = List.filled_by(10, seed => play_against_model(seed, :tardy).ending())
+  expect Trade.all.all(trade => tardy_endings.has(:timed_out(trade)))
 
-  dragged_on = List
+  stalled = List
     .filled_by(10, seed => play_against_model(seed, :one_sided))
     .filter(history => history.ending() == :stalled)
-  expect Trade.all.all(trade => dragged_on.any(history => history.latest().trade == trade))
+  expect Trade.all.all(trade => stalled.any(history => history.latest().trade == trade))
 }

@@ -13,7 +13,7 @@ fn main() { play_beside(1000) }
 pub fn play_beside(crowd_size: Int) {
   with_crowd(crowd_size, lay_in_the_rush)
   with_crowd(crowd_size, pass_in_the_rush)
-  with_crowd(crowd_size, stall_in_the_rush)
+  with_crowd(crowd_size, time_out_in_the_rush)
   with_server([], options: two_second_turns, look_nonstop)
 }
 
@@ -54,7 +54,7 @@ fn pass_in_the_rush(duel: Duel, crowd: [net.Conn]) {
   }
 }
 
-fn stall_in_the_rush(duel: Duel, crowd: [net.Conn]) {
+fn time_out_in_the_rush(duel: Duel, crowd: [net.Conn]) {
   rush(crowd)
   for player in [duel.plumber.id(), duel.electrician.id()] {
     expect_once(read_until(player, invitation), "Game over: the plumber ran out of time.")

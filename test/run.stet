@@ -5,7 +5,7 @@ import tasks
 import ./client { Duel, invitation, read_turn, read_until, start_game, visit, with_server }
 
 const game_count = 200
-const stalled_game_count = 10
+const flooded_game_count = 10
 const solo_count = 20
 const flood_size = 512 << 10
 const scarce_memory = exec.EnvVar { name: "STET_MEMORY", value: "16M" }
@@ -28,7 +28,7 @@ const rounds: List<(Text, Text)> = [
 fn main() {
   with_server([], play_beside_a_flood)
   for line in ["rules\n", "try J1 G1\n"] {
-    with_server([], options: ["--turn-seconds", "2"], port => stall_every_game(port, line))
+    with_server([], options: ["--turn-seconds", "2"], port => time_out_every_game(port, line))
   }
 
   with_server([scarce_memory], play_every_game_that_fits)
@@ -52,8 +52,8 @@ fn play_beside_a_flood(port: net.Port) {
 }
 
 // Every plumber floods the server with the line, and never reads.
-fn stall_every_game(port: net.Port, line: Str) {
-  _ = tasks.map_index(stalled_game_count, number => {
+fn time_out_every_game(port: net.Port, line: Str) {
+  _ = tasks.map_index(flooded_game_count, number => {
     before_start = Clock.monotonic()
     duel = start_game(port, number) else panic("the server is full")
     _ = read_until(duel.electrician, "Waiting for the plumber.\n")
@@ -62,11 +62,11 @@ fn stall_every_game(port: net.Port, line: Str) {
     _ = Net.write_some(duel.plumber, line.repeat(flood_size / line.size))
     screen = read_until(duel.electrician, invitation)
     if not screen.contains("Game over: the plumber ran out of time.\nYou win.\n") {
-      panic("a stalled game had the wrong result")
+      panic("a flooded game had the wrong result")
     }
 
     if not (before_start + 2s <= Clock.monotonic() <= after_start + 3s) {
-      panic("a stalled game didn't end on time")
+      panic("a flooded game didn't end on time")
     }
   })
 }

@@ -144,7 +144,7 @@ test "a player who stops reading doesn't stop the clock, whoever's turn it is" w
   })
 }
 
-test "a player who stalls in the middle of a line loses when their turn is up" with scenarios {
+test "a player who stops in the middle of a line loses when their turn is up" with scenarios {
   with_turns_of(1h, () => {
     start = start_game().time
     _ = send("ann", "lay J1")
@@ -259,15 +259,15 @@ test "a move that arrives in its turn counts, however the server is held up" (
   })
 }
 
-type Stall = look | try_piece | blocked_piece | typo
+type NonMove = look | try_piece | blocked_piece | typo
 
 test "a player who sends no move loses on time, however the server is held up" (
   mover: Trade,
   hold_up: HoldUp,
   sent_at: Millis,
-  stall: Stall,
+  non_move: NonMove,
 ) with scenarios {
-  line = match stall {
+  line = match non_move {
     :look => "look\n"
     :try_piece => "try {mover.hub} J4\n"
     :blocked_piece => "A1 B1\n"

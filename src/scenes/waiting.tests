@@ -80,7 +80,7 @@ test "only a whole line restarts a wait" with scenarios {
   })
 }
 
-test "a stall in the middle of a line ends the connection, and any wait" with scenarios {
+test "stopping in the middle of a line ends the connection, and any wait" with scenarios {
   with_server(() => {
     (text, goodbye) = each(("jo", too_quiet), ("join\nlo", nobody_joined))
     _ = send("ann", text)
