@@ -3,24 +3,18 @@
 // A spot takes three characters, with a gap of one character or one line between spots, so a link
 // always shows even where a letter hides its end. That fits a terminal of 80 columns.
 import ./game { View }
-import ./grid { Column, Row, Spot, column_count, row_count }
+import ./grid { Column, Direction, Row, Spot, column_count, row_count }
 import ./job { Status }
 import ./wall { Wall }
 import ./work { Trade, Work }
 
 const wood = "░░░"
 
-table Side | across: Int | up: Int {
-  left     | -1          | 0
-  right    | 1           | 0
-  above    | 0           | 1
-  below    | 0           | -1
-}
-
-// A character for each set of sides that the work leaves by, with one bit for each Side.
+// A character for each set of directions that the work leaves in. From the lowest, the index has a
+// bit for left, right, down and up, which is the order of Direction.
 table line_characters(trade: Trade) -> Str {
-  :plumber     => " ═══║╝╚╩║╗╔╦║╣╠╬"
-  :electrician => " ───│┘└┴│┐┌┬│┤├┼"
+  :plumber     => " ═══║╗╔╦║╝╚╩║╣╠╬"
+  :electrician => " ───│┐┌┬│┘└┴│┤├┼"
 }
 
 table job_brackets(status: Status) -> (Str, Str) {
@@ -54,8 +48,8 @@ fn hole_count(wall: Wall, column: Column) -> Text {
   "{wall.work.holes(stud)}/{wall.allowances[stud]}"
 }
 
-fn laid_toward(work: Work, spot: Spot, side: Side) -> Trade? {
-  work.laid_between(spot, try grid.spot_at(spot.column + side.across, spot.row + side.up))
+fn laid_toward(work: Work, spot: Spot, direction: Direction) -> Trade? {
+  work.laid_between(spot, try spot.step(direction))
 }
 
 table level_line(owner: Trade?) -> Str {
@@ -98,13 +92,13 @@ fn symbol(wall: Wall, spot: Spot) -> Char {
 fn initial(name: Str) -> Char { Char(name[0].upper_ascii()) }
 
 fn line_character(work: Work, trade: Trade, spot: Spot) -> Char {
-  sides = Side.all.sum(side => Int(laid_toward(work, spot, side) == trade) << Int(side))
-  line_characters(trade).char_list()[sides]
+  exits = Direction.all.sum(each => Int(laid_toward(work, spot, each) == trade) << Int(each))
+  line_characters(trade).char_list()[exits]
 }
 
 fn gap_below(work: Work, spot: Spot) -> Str {
   if spot.stud() is not none { return wood }
-  match laid_toward(work, spot, :below) {
+  match laid_toward(work, spot, :down) {
     some(:plumber) => " ║ "
     some(:electrician) => " │ "
     none => if work.is_under_joint(spot) { " : " } else { "   " }

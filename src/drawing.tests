@@ -53,31 +53,31 @@ fn Picture.at(self, place: Spot, right: Int = 0, down: Int = 0) -> Char {
   @lines[14 - 2 * place.row + down].get(3 + 4 * place.column + right) else ' '
 }
 
-fn Picture.owner_toward(self, place: Spot, side: Side) -> Trade? {
-  match @at(place, 2 * side.across, -side.up) {
+fn Picture.owner_toward(self, place: Spot, direction: Direction) -> Trade? {
+  match @at(place, 2 * direction.columns, -direction.rows) {
     '═' | '║' => :plumber
     '─' | '│' => :electrician
     else => none
   }
 }
 
-table corners_open_to(side: Side) -> Str {
+table corners_open_to(direction: Direction) -> Str {
   :left  => "╝╩╗╦╣╬┘┴┐┬┤┼"
   :right => "╚╩╔╦╠╬└┴┌┬├┼"
-  :above => "╝╚╩╣╠╬┘└┴┤├┼"
-  :below => "╗╔╦╣╠╬┐┌┬┤├┼"
+  :up    => "╝╚╩╣╠╬┘└┴┤├┼"
+  :down  => "╗╔╦╣╠╬┐┌┬┤├┼"
 }
 
 fn Picture.expect_spot(self, view: View, place: Spot) {
   work = view.wall.work
   middle = @at(place)
-  is_corner = Side.all.any(side => corners_open_to(side).contains("{middle}"))
-  for side in Side.all {
-    next = grid.spot_at(place.column + side.across, place.row + side.up) else continue
+  is_corner = Direction.all.any(each => corners_open_to(each).contains("{middle}"))
+  for direction in Direction.all {
+    next = grid.spot_at(place.column + direction.columns, place.row + direction.rows) else continue
     owner = work.laid_between(place, next)
-    expect @owner_toward(place, side) == owner
+    expect @owner_toward(place, direction) == owner
     if is_corner {
-      expect corners_open_to(side).contains("{middle}") == (owner is not none)
+      expect corners_open_to(direction).contains("{middle}") == (owner is not none)
     }
   }
 
