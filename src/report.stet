@@ -23,18 +23,33 @@ pub fn opening(view: View, turn_seconds: Int, rivals_level: Level? = none) -> Te
 }
 
 pub fn after_move(mover: Trade, move: Move, before: View, after: View) -> Text {
+  screen(after, news_of(:real, mover, move, before, after))
+}
+
+pub fn after_try(piece: Piece, before: View, after: View) -> Text {
+  news = news_of(:tried, after.viewer, :lay(piece), before, after)
+  screen(after, news, reminder: "That was only a try, and nothing has been laid.\n")
+}
+
+// A try has the same news as its move, worded as what would happen.
+table Wording | laid: Str   | joined: Str  | is_lost: Str    | remains: Str   | cheer: Str {
+  real        | "laid"      | "joined"     | "is lost"       | "remains"      | "!"
+  tried       | "would lay" | "would join" | "would be lost" | "would remain" | "."
+}
+
+fn news_of(wording: Wording, mover: Trade, move: Move, before: View, after: View) -> Text {
   name = subject(mover, after.viewer)
   var news = match move {
-    :lay(piece) => "{name} laid {mover.material} from {piece.from} to {piece.to}.\n"
+    :lay(piece) => "{name} {wording.laid} {mover.material} from {piece.from} to {piece.to}.\n"
     :pass => "{name} passed.\n"
     :resign | :time_out => ""  // The ending says so.
   }
 
   for shown in after.jobs {
-    if is_news(shown, before) { news.add(job_news(shown, after.viewer)) }
+    if is_news(shown, before) { news.add(job_news(wording, shown, after.viewer)) }
   }
 
-  screen(after, news)
+  news
 }
 
 fn subject(trade: Trade, viewer: Trade) -> Text {
@@ -46,30 +61,13 @@ fn is_news(shown: TrackedJob, before: View) -> Bool {
   not before.jobs.has(shown) and (shown.job.trade == before.viewer or shown.status is :done)
 }
 
-fn job_news(shown: TrackedJob, viewer: Trade) -> Text {
+fn job_news(wording: Wording, shown: TrackedJob, viewer: Trade) -> Text {
   name = subject(shown.job.trade, viewer)
   fixture = fixture_text(shown.job)
+  points = shown.job.points()
   match shown.status {
-    :done => "{name} joined the {fixture}, for {shown.job.points()} points!\n"
-    :lost => "Your {fixture} is lost: no legal route remains.\n"
-    :open => ""
-  }
-}
-
-pub fn after_try(piece: Piece, before: View, after: View) -> Text {
-  var news = "You would lay {after.viewer.material} from {piece.from} to {piece.to}.\n"
-  for shown in after.jobs {
-    if is_news(shown, before) { news.add(job_forecast(shown)) }
-  }
-
-  screen(after, news, reminder: "That was only a try, and nothing has been laid.\n")
-}
-
-fn job_forecast(shown: TrackedJob) -> Text {
-  fixture = fixture_text(shown.job)
-  match shown.status {
-    :done => "You would join the {fixture}, for {shown.job.points()} points.\n"
-    :lost => "Your {fixture} would be lost: no legal route would remain.\n"
+    :done => "{name} {wording.joined} the {fixture}, for {points} points{wording.cheer}\n"
+    :lost => "Your {fixture} {wording.is_lost}: no legal route {wording.remains}.\n"
     :open => ""
   }
 }
