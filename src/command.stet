@@ -31,8 +31,12 @@ pub fn parse(line: [u8]) -> Command fails Mistake {
   text = line.utf8_lossy().lower_ascii()
   words = text.words().list()
   match words {
+    // These two come before the test of UTF-8, so that a garbled solo, or a try that doesn't name
+    // two ends, is still shown its own example. Neither can accept a garbled word.
     ["solo", ..] => solo(words[1..])
     ["try", ..] if words.size != 3 => fail Mistake.bad_try
+
+    // Garbled bytes all read alike, so without this, different names could lead to the same room.
     _ if line.utf8() is none => fail Mistake.unknown
     ["join"] => :join("")
     ["join", room] => :join(room)
