@@ -15,7 +15,8 @@ const max_free_turns = 10
 // Nobody can type :time_out. The server plays it for a player whose time is up.
 pub type Move = lay(Piece) | pass | resign | time_out
 pub type Refusal = game_over | not_your_turn | blocked(Obstacle)
-pub type Ending = no_open_jobs | both_passed | stalled | resigned(Trade) | timed_out(Trade)
+pub type Ending = no_open_jobs | both_passed | stalled | forfeited(Forfeit)
+pub type Forfeit = resigned(Trade) | timed_out(Trade)  // That trade loses, whatever the score.
 
 pub data TrackedJob { job: Job, status: Status }
 
@@ -26,11 +27,8 @@ pub type Game {
   passes_in_a_row: Size = 0,
   free_turns: Size = 0,  // how many pieces in a row have answered a pass, and finished no job
   last_to_score: Trade? = none,
-  resigned: Trade? = none,
-  timed_out: Trade? = none,
+  forfeit: Forfeit? = none,
 }
-  // A game is only given up once.
-  claim @resigned is none or @timed_out is none
   // A job is done exactly when it's joined up, and lost exactly when this wall has no route for it.
   claim every tracked in @jobs { tracked.is_true_of(@wall) }
   // A score counts every job that's joined up, and nothing else.
@@ -66,7 +64,7 @@ fn track(jobs: [Job], wall: Wall) -> List<TrackedJob> {
 pub fn Game.new(dealt: Deal) -> Game {
   claim identical(result.wall, dealt.wall) and result.jobs.map(each => each.job) == dealt.jobs
   claim result.turn is :plumber and result.passes_in_a_row == 0 and result.free_turns == 0
-  claim result.resigned is none and result.timed_out is none
+  claim result.forfeit is none
   claim if result.earned(:plumber) == result.earned(:electrician) { result.leader() is none }
 
   Game { wall: dealt.wall, jobs: track(dealt.jobs, dealt.wall) }
@@ -90,21 +88,23 @@ spec fn Game.has_job_to_finish(self) -> Bool {
 }
 
 // Who has lost, whatever the score.
-spec fn Game.forfeiter(self) -> Trade? { @resigned else @timed_out }
+spec fn Game.forfeiter(self) -> Trade? {
+  match try @forfeit {
+    :resigned(trade) | :timed_out(trade) => trade
+  }
+}
 
 pub fn Game.ending(self) -> Ending? {
   claim (result is none)
     == (@forfeiter() is none and @has_job_to_finish() and @passes_in_a_row < 2 and @free_turns < 10)
 
   // The reason that's given is true.
-  claim every trade: Trade { (result == :resigned(trade)) == (@resigned == trade) }
-  claim every trade: Trade { (result == :timed_out(trade)) == (@timed_out == trade) }
+  claim every forfeit: Forfeit { (result == :forfeited(forfeit)) == (@forfeit == forfeit) }
   claim if result == :no_open_jobs { not @has_job_to_finish() }
   claim if result == :both_passed { @passes_in_a_row >= 2 }
   claim if result == :stalled { @free_turns >= 10 and @has_job_to_finish() }
 
-  if @resigned is some(trade) { return :resigned(trade) }
-  if @timed_out is some(trade) { return :timed_out(trade) }
+  if @forfeit is some(forfeit) { return :forfeited(forfeit) }
   if @jobs.all(each => each.status is not :open) { return :no_open_jobs }
   if @passes_in_a_row >= 2 { return :both_passed }
   if @free_turns >= max_free_turns { :stalled } else { none }
@@ -120,7 +120,7 @@ fn Game.leader(self) -> Trade? {
     }
   }
 
-  if (@resigned else @timed_out) is some(trade) { return trade.rival() }
+  if @forfeit is some(:resigned(trade) | :timed_out(trade)) { return trade.rival() }
   lead = score(@jobs, :plumber) - score(@jobs, :electrician)
   if lead > 0 { :plumber } else if lead < 0 { :electrician } else { @last_to_score?.rival() }
 }
@@ -150,13 +150,14 @@ pub fn Game.play(edit self, trade: Trade, move: Move) fails Refusal {
   // The players alternate, though either may resign at any time.
   claim if succeeds and move is not :resign { old @turn == trade and @turn != trade }
 
-  // Only a pass counts toward two in a row, and only a player's own move resigns for them.
+  // Only a pass counts toward two in a row, and only a player's own move resigns for them. Only the
+  // player to move can lose on time, and no other move makes them.
   claim if succeeds {
     match move {
-      :lay(_) => @passes_in_a_row == 0 and @resigned is none
-      :pass => @passes_in_a_row == old @passes_in_a_row + 1 and @resigned is none
-      :resign => @resigned == trade
-      :time_out => @resigned is none
+      :lay(_) => @passes_in_a_row == 0 and @forfeit is none
+      :pass => @passes_in_a_row == old @passes_in_a_row + 1 and @forfeit is none
+      :resign => @forfeit == :resigned(trade)
+      :time_out => @forfeit == :timed_out(old @turn)
     }
   }
 
@@ -170,11 +171,6 @@ pub fn Game.play(edit self, trade: Trade, move: Move) fails Refusal {
     }
   } else {
     @free_turns == old @free_turns
-  }
-
-  // Only the player to move can lose on time, and no other move makes them.
-  claim if succeeds {
-    if move is :time_out { @timed_out == old @turn } else { @timed_out is none }
   }
 
   // A move never lowers the mover's score, and never changes the rival's.
@@ -205,8 +201,8 @@ pub fn Game.play(edit self, trade: Trade, move: Move) fails Refusal {
       @passes_in_a_row = 0
     }
     :pass => @passes_in_a_row += 1
-    :resign => @resigned = trade
-    :time_out => @timed_out = trade
+    :resign => @forfeit = :resigned(trade)
+    :time_out => @forfeit = :timed_out(trade)
   }
 
   @turn = trade.rival()

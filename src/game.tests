@@ -52,14 +52,14 @@ test "a player who resigns loses, even when ahead or out of turn" {
   var game = game_after("J1-G1 pass G1-F1 pass F1-F4 pass F4-F5")
   expect game.leader() == :plumber
   game.play(:plumber, :resign)
-  expect game.ending() == :resigned(:plumber) and game.leader() == :electrician
+  expect game.ending() == :forfeited(:resigned(:plumber)) and game.leader() == :electrician
 }
 
 test "a player who runs out of time loses, even when ahead, but only on their own turn" {
   var game = game_after("J1-G1 pass G1-F1 pass F1-F4 pass F4-F5 pass")
   expect game.play(:electrician, :time_out) fails :not_your_turn
   game.play(:plumber, :time_out)
-  expect game.ending() == :timed_out(:plumber) and game.leader() == :electrician
+  expect game.ending() == :forfeited(:timed_out(:plumber)) and game.leader() == :electrician
   expect game.play(each(Trade.all), each(Move.pass, Move.resign, Move.time_out)) fails :game_over
 }
 

@@ -165,8 +165,8 @@ fn History.score(self, trade: Trade) -> Int { @score_after(@latest(), trade) }
 
 fn History.ending(self) -> Ending? {
   last = @latest()
-  if last.move is :resign { return :resigned(last.trade) }
-  if last.move is :time_out { return :timed_out(last.trade) }
+  if last.move is :resign { return :forfeited(:resigned(last.trade)) }
+  if last.move is :time_out { return :forfeited(:timed_out(last.trade)) }
   if not last.statuses.has(:open) { return :no_open_jobs }
   if @turns.last_items(2).count(turn => turn.move is :pass) == 2 { return :both_passed }
   if @is_stalled() { :stalled } else { none }
@@ -288,14 +288,14 @@ test "the games against the model end in every way" {
   )
   expect Set.of(games.map(history => history.ending())).size == 4  // Either trade may resign.
 
-  played_out = games.filter(history => history.ending() is not some(:resigned(_)))
+  played_out = games.filter(history => history.ending() is not some(:forfeited(:resigned(_))))
   results = played_out.map(
     history => (history.leader(), history.score(:plumber) == history.score(:electrician))
   )
   expect Set.of(results).size == 5  // a draw, and each trade's wins on points and on a tie
 
   tardy_endings = List.filled_by(10, seed => play_against_model(seed, :tardy).ending())
-  expect Trade.all.all(trade => tardy_endings.has(:timed_out(trade)))
+  expect Trade.all.all(trade => tardy_endings.has(:forfeited(:timed_out(trade))))
 
   stalled = List
     .filled_by(10, seed => play_against_model(seed, :one_sided))

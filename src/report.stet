@@ -98,16 +98,16 @@ fn why_it_ended(ending: Ending) -> Text {
     :no_open_jobs => "every job is done or lost"
     :both_passed => "both players passed"
     :stalled => "ten free turns went by with no job finished"
-    :resigned(trade) => "the {trade} walked off the job"
-    :timed_out(trade) => "the {trade} ran out of time"
+    :forfeited(:resigned(trade)) => "the {trade} walked off the job"
+    :forfeited(:timed_out(trade)) => "the {trade} ran out of time"
   }
 }
 
 fn verdict(view: View) -> Text {
   winner = view.leader else return "It's a draw."
   wins = if winner == view.viewer { "You win" } else { "The {winner} wins" }
-  is_tie = view.score(:plumber) == view.score(:electrician)
-    and view.ending is not some(:resigned(_) | :timed_out(_))
+  is_tie =
+    view.score(:plumber) == view.score(:electrician) and view.ending is not some(:forfeited(_))
   if is_tie { "{wins}, as the first to that score." } else { "{wins}." }
 }
 
