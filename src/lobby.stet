@@ -105,6 +105,8 @@ pub fn Lobby.take_output(edit self, id: PlayerId) -> Text {
 
 pub fn Lobby.is_idle(self, id: PlayerId) -> Bool { @players.at(id).place is :idle }
 
+fn Lobby.is_in_game(self, id: PlayerId) -> Bool { @players.at(id).place is :playing(_) }
+
 // Whether the player has waited for too long, and has been told goodbye.
 pub fn Lobby.is_dismissed(self, id: PlayerId) -> Bool { @players.at(id).is_dismissed }
 
@@ -116,14 +118,17 @@ pub fn Lobby.arrive(edit self) -> PlayerId {
 }
 
 pub fn Lobby.leave(edit self, edit tx: Tx, id: PlayerId, now: MonotonicTime) {
-  match @players.at(id).place {
-    :idle => {}
-    :waiting(room) => @waiting.remove(room)
-    :playing(_) => @play(edit tx, id, :resign, now)
-  }
-
+  if @is_in_game(id) { @play(edit tx, id, :resign, now) }
+  @leave_room(id)
   @players.remove(id)
+}
+
+// Does nothing unless the player is waiting to be joined.
+fn Lobby.leave_room(edit self, id: PlayerId) {
+  :waiting(room) = @players.at(id).place else return
+  @waiting.remove(room)
   @timers.remove(id)
+  @players.at_to_edit(id).place = :idle
 }
 
 // A player who is already waiting moves to the new room.
@@ -132,15 +137,12 @@ pub fn Lobby.join(edit self, edit tx: Tx, id: PlayerId, room: Str, now: Monotoni
     @has_only_told(old self, id, apology(already_playing))
   }
 
-  match @players.at(id).place {
-    :idle => {}
-    :waiting(old_room) => @waiting.remove(old_room)
-    :playing(_) => return @refuse(edit tx, id, already_playing)
-  }
+  if @is_in_game(id) { return @refuse(edit tx, id, already_playing) }
+  @leave_room(id)
 
   if @waiting.get(room) is some(host) {
+    @leave_room(host)
     @start_game(edit tx, host, id, now)
-    @waiting.remove(room)
   } else {
     @waiting.put(room, id)
     @players.at_to_edit(id).place = :waiting(room)
@@ -163,11 +165,8 @@ pub fn Lobby.solo(
     @has_only_told(old self, id, apology(already_playing))
   }
 
-  match @players.at(id).place {
-    :idle => {}
-    :waiting(room) => @waiting.remove(room)
-    :playing(_) => return @refuse(edit tx, id, already_playing)
-  }
+  if @is_in_game(id) { return @refuse(edit tx, id, already_playing) }
+  @leave_room(id)
 
   rival = @arrive()
   @computers.put(rival, Computer { level })
@@ -310,17 +309,18 @@ fn Lobby.start_game(
   }
 
   @games.put(plumber, duel)
-  @timers.remove(electrician)  // They may have been waiting in another room.
-  @start_turn(edit tx, plumber, now)
+  @start_turn(edit tx, plumber, electrician, now)
 }
 
-fn Lobby.start_turn(edit self, edit tx: Tx, id: PlayerId, now: MonotonicTime) {
-  claim @has_whole_turn(id, now)
+// Starts this player's clock, and stops their rival's.
+fn Lobby.start_turn(edit self, edit tx: Tx, id: PlayerId, rival: PlayerId, now: MonotonicTime) {
+  claim @has_whole_turn(id, now) and (rival == id or @timers.get(rival) is none)
   claim identical(self, Lobby { ..old self, timers: @timers })
   claim every other: PlayerId {
-    other == id or @timers.get(other) == (old @timers).get(other)
+    other == id or other == rival or @timers.get(other) == (old @timers).get(other)
   }
 
+  @timers.remove(rival)
   deadline = now + @turn_seconds * 1s
   warning = if @turn_seconds > 60 { some(deadline - 1m) } else { none }
   @set_timer(edit tx, id, Timer { deadline, warning })
@@ -421,8 +421,12 @@ pub fn Lobby.play(edit self, edit tx: Tx, mover: PlayerId, move: Move, now: Mono
   }
 
   is_over = after.ending() is not none
-  @timers.remove(mover)
-  if is_over { @timers.remove(own.rival) } else { @start_turn(edit tx, own.rival, now) }
+  if is_over {
+    @timers.remove(mover)
+    @timers.remove(own.rival)
+  } else {
+    @start_turn(edit tx, own.rival, mover, now)
+  }
 
   for at, (id, seat) in both_seats(mover, own) {
     invariant if is_over {
@@ -473,7 +477,7 @@ pub fn Lobby.check_timer(edit self, edit tx: Tx, id: PlayerId, now: MonotonicTim
   if now >= timer.deadline {
     match @players.at(id).place {
       :idle => panic("an idle player has no timer")
-      :waiting(room) => @dismiss(edit tx, id, room)
+      :waiting(_) => @dismiss(edit tx, id)
       :playing(_) => @play(edit tx, id, :time_out, now)
     }
   } else if timer.warning is some(due) and now >= due {
@@ -483,11 +487,8 @@ pub fn Lobby.check_timer(edit self, edit tx: Tx, id: PlayerId, now: MonotonicTim
 }
 
 // The room is emptied at once, so that nobody is paired with a connection that's about to end.
-fn Lobby.dismiss(edit self, edit tx: Tx, id: PlayerId, room: Str) {
-  @waiting.remove(room)
-  @timers.remove(id)
-  edit player = @players.at_to_edit(id)
-  player.place = :idle
-  player.is_dismissed = true
+fn Lobby.dismiss(edit self, edit tx: Tx, id: PlayerId) {
+  @leave_room(id)
+  @players.at_to_edit(id).is_dismissed = true
   @tell(edit tx, id, "Nobody has joined you. Goodbye.\n")
 }
