@@ -420,32 +420,30 @@ pub fn Lobby.play(edit self, edit tx: Tx, mover: PlayerId, move: Move, now: Mono
     :refused(refusal) => return @refuse(edit tx, mover, report.refusal(own.trade, refusal))
   }
 
-  is_over = after.ending() is not none
-  if is_over {
-    @timers.remove(mover)
-    @timers.remove(own.rival)
-  } else {
-    @start_turn(edit tx, own.rival, mover, now)
-  }
-
-  for at, (id, seat) in both_seats(mover, own) {
-    invariant if is_over {
-      (at < 1 or @seat_of(mover) is none) and (at < 2 or @seat_of(own.rival) is none)
-    }
-
+  for (id, seat) in both_seats(mover, own) {
     @tell(edit tx, id, news_for(seat.trade, own.trade, move, before, after))
-    if is_over {
-      @players.at_to_edit(id).place = :idle
-      if @computers.has(id) { @forget_computer(id) } else { @look(edit tx, id) }
-    }
   }
 
-  if is_over { @games.remove(own.game) } else { @games.put(own.game, after) }
+  if after.ending() is none {
+    @games.put(own.game, after)
+    @start_turn(edit tx, own.rival, mover, now)
+  } else {
+    @games.remove(own.game)
+    @unseat(edit tx, mover)
+    @unseat(edit tx, own.rival)
+  }
 }
 
-fn Lobby.forget_computer(edit self, id: PlayerId) {
-  @computers.remove(id)
-  @players.remove(id)
+// After a game, a person is invited to start another, and a computer is forgotten.
+fn Lobby.unseat(edit self, edit tx: Tx, id: PlayerId) {
+  @timers.remove(id)
+  if @computers.has(id) {
+    @computers.remove(id)
+    @players.remove(id)
+  } else {
+    @players.at_to_edit(id).place = :idle
+    @look(edit tx, id)
+  }
 }
 
 fn news_for(viewer: Trade, mover: Trade, move: Move, before: Game, after: Game) -> Text {
