@@ -68,10 +68,12 @@ pub fn new(fixed_deal: Deal?, turn_seconds: TurnSeconds) -> SharedState<Lobby> {
   )
 }
 
-// Wakes a connection when there's something in its player's outbox.
-pub fn output_signal(id: PlayerId) -> tasks.Notify { output_added.derive(id.number) }
+// Wakes the task that acts for a player when there's something in their outbox, or their alarm is
+// due. A computer's task learns in this way that its game has ended.
+pub fn attention_signal(id: PlayerId) -> tasks.Notify { output_added.derive(id.number) }
 
-// Wakes the task that keeps a player's time when they get a new timer.
+// Wakes the tasks that watch a player's timer when it's set. For a computer, that includes the one
+// that takes its turns, since a new timer means that it's to move.
 pub fn timer_signal(id: PlayerId) -> tasks.Notify { timer_set.derive(id.number) }
 
 // Wakes a computer when its rival's early lines have been counted.
@@ -84,7 +86,7 @@ pub fn Lobby.tell(edit self, edit tx: Tx, id: PlayerId, text: Str) {
   claim @has_only_told(old self, id, text)
 
   @players.at_to_edit(id).outbox.add(text)
-  tx.wake_all(output_signal(id))
+  tx.wake_all(attention_signal(id))
 }
 
 pub fn Lobby.refuse(edit self, edit tx: Tx, id: PlayerId, reason: Str) {

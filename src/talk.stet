@@ -56,7 +56,7 @@ pub fn handle_connection(edit connection: listener.Connection) {
 fn ring_alarms(id: PlayerId) {
   while not tasks.is_canceled() {
     if next_alarm(id) is some(due) and Clock.monotonic() >= due {
-      lobby.output_signal(id).wake_all()
+      lobby.attention_signal(id).wake_all()
       wait_for_new_alarm(id, forever)
     } else {
       wait_for_alarm(id)
@@ -103,7 +103,7 @@ fn wait_for_new_alarm(id: PlayerId, timeout: Duration) {
 fn run_computers(id: PlayerId) {
   while lobby.solo_signal(id).wait_for_item(() => computer_against(id)) is :ok(rival) {
     _ = tasks.race(
-      () => lobby.output_signal(rival).wait_until(() => computer_against(id) != rival),
+      () => lobby.attention_signal(rival).wait_until(() => computer_against(id) != rival),
       () => keep_time(rival),
       () => take_turns(rival, id),
     )
@@ -217,7 +217,7 @@ fn next_line(edit connection: listener.Connection, id: PlayerId, now: MonotonicT
   if is_alarm_due(id, now) { _ = read_ahead(edit connection, max_line_size + "\r\n".size) }
   connection.read_line_or(
     max_line_size,
-    lobby.output_signal(id),
+    lobby.attention_signal(id),
     () => shared_state.read(Shared, state => state.has_output(id))
       or is_alarm_due(id, Clock.monotonic()),
   )
