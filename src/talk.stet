@@ -5,6 +5,7 @@ import net
 import shared_state { Tx }
 import tasks
 import server/listener
+import ./alarms
 import ./command
 import ./computer
 import ./lobby { Lobby, PlayerId, Prompt, Shared }
@@ -47,56 +48,9 @@ pub fn handle_connection(edit connection: listener.Connection) {
   tasks.cancel_when(
     () => converse(edit connection, presence.id),
     () => {
-      _ = tasks.all(() => ring_alarms(presence.id), () => run_computers(presence.id))
+      _ = tasks.all(() => alarms.wake_reader(presence.id), () => run_computers(presence.id))
     },
   )
-}
-
-// Only wakes converse, since a turn mustn't run out while its move is waiting to be read.
-fn ring_alarms(id: PlayerId) {
-  while not tasks.is_canceled() {
-    if next_alarm(id) is some(due) and Clock.monotonic() >= due {
-      lobby.attention_signal(id).wake_all()
-      wait_for_new_alarm(id, forever)
-    } else {
-      wait_for_alarm(id)
-    }
-  }
-}
-
-// Runs the clock of a player who has no line to wait for: a computer, or someone who isn't reading.
-fn keep_time(id: PlayerId) {
-  while not tasks.is_canceled() {
-    // Time that runs out during a shutdown decides nothing. Returning would end the connection.
-    if listener.is_draining() {
-      _ = tasks.sleep(forever)
-    } else {
-      shared_state.change(Shared, (state, tx) => state.check_timer(edit tx, id, Clock.monotonic()))
-      wait_for_alarm(id)
-    }
-  }
-}
-
-fn next_alarm(id: PlayerId) -> MonotonicTime? {
-  shared_state.read(Shared, state => state.next_alarm(id))
-}
-
-// Time that runs out during a shutdown decides nothing.
-fn is_alarm_due(id: PlayerId, time: MonotonicTime) -> Bool {
-  next_alarm(id) is some(due) and time >= due and not listener.is_draining()
-}
-
-// Returns early if the player gets a new timer.
-fn wait_for_alarm(id: PlayerId) {
-  wait_for_new_alarm(
-    id,
-    if next_alarm(id) is some(due) { due - Clock.monotonic() } else { forever },
-  )
-}
-
-fn wait_for_new_alarm(id: PlayerId, timeout: Duration) {
-  alarm = next_alarm(id)
-  _ = lobby.timer_signal(id).wait_until(timeout, () => next_alarm(id) != alarm)
 }
 
 // Runs each computer that the player takes on, until its game ends.
@@ -104,7 +58,7 @@ fn run_computers(id: PlayerId) {
   while lobby.solo_signal(id).wait_for_item(() => computer_against(id)) is :ok(rival) {
     _ = tasks.race(
       () => lobby.attention_signal(rival).wait_until(() => computer_against(id) != rival),
-      () => keep_time(rival),
+      () => alarms.check_without_reader(rival),
       () => take_turns(rival, id),
     )
   }
@@ -145,16 +99,11 @@ fn converse(edit connection: listener.Connection, id: PlayerId) {
     // up. So a line that came in time is obeyed first, and a flood only gets that one line.
     looked_at = Clock.monotonic()
     typed = next_line(edit connection, id, looked_at)
-    is_due = is_alarm_due(id, looked_at)
-    is_staying = shared_state.change(Shared, (state, tx) => {
-      if state.is_dismissed(id) { return false }
-      if typed is some(line) and not answer(edit state, edit tx, id, line, Clock.monotonic()) {
-        return false
-      }
-
-      if is_due { state.check_timer(edit tx, id, looked_at) }
-      not state.is_dismissed(id)
-    })
+    is_staying = if typed is some(line) { obey_unless_dismissed(id, line) } else { true }
+    if is_staying {
+      alarms.check(id, looked_at)
+      is_staying = not is_dismissed(id)
+    }
 
     // This comes before any reply, so that a line which answers the computer's move isn't counted.
     if is_staying and early_lines(id) is none and read_ahead(edit connection, max_read_ahead) {
@@ -168,6 +117,15 @@ fn converse(edit connection: listener.Connection, id: PlayerId) {
     }
   }
 }
+
+// Returns false if the player has quit, or was dismissed while their connection was full.
+fn obey_unless_dismissed(id: PlayerId, line: [u8]) -> Bool {
+  shared_state.change(Shared, (state, tx) => {
+    not state.is_dismissed(id) and answer(edit state, edit tx, id, line, Clock.monotonic())
+  })
+}
+
+fn is_dismissed(id: PlayerId) -> Bool { shared_state.read(Shared, state => state.is_dismissed(id)) }
 
 fn has_next_line(connection: listener.Connection) -> Bool {
   connection.buffered().first_items(max_line_size + 1).has('\n')
@@ -183,7 +141,7 @@ fn send(edit connection: listener.Connection, id: PlayerId, text: [u8]) {
       connection.send(text[sent..])
       connection.flush()
     },
-    () => keep_time(id),
+    () => alarms.check_without_reader(id),
   )
 }
 
@@ -214,12 +172,12 @@ fn next_line(edit connection: listener.Connection, id: PlayerId, now: MonotonicT
   // Only the lobby's timers limit a turn or a wait, even in the middle of a line. A read_timeout
   // would drop a player who had begun to type while their rival was thinking.
   connection.idle_timeout = forever
-  if is_alarm_due(id, now) { _ = read_ahead(edit connection, max_line_size + "\r\n".size) }
+  if alarms.is_due(id, now) { _ = read_ahead(edit connection, max_line_size + "\r\n".size) }
   connection.read_line_or(
     max_line_size,
     lobby.attention_signal(id),
     () => shared_state.read(Shared, state => state.has_output(id))
-      or is_alarm_due(id, Clock.monotonic()),
+      or alarms.is_due(id, Clock.monotonic()),
   )
 }
 
