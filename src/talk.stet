@@ -9,14 +9,12 @@ import ./alarms
 import ./command
 import ./computer
 import ./lobby { Lobby, PlayerId, Prompt, Shared }
+import ./transport
 
 part proofs/talk
 
-const max_line_size = 1024
-const max_unsent = 16 << 10  // Replies to lines that came together are sent together, up to this.
 const max_read_ahead = 64 << 10  // how much is read in order to count the early lines
-const max_courtesy = 250ms  // how long a computer puts off its move while those are answered
-const patience = 10m  // long enough to read the rules
+const max_courtesy = 250ms       // how long a computer puts off its move while those are answered
 const help: Str = embed "help.txt"
 const rules: Str = embed "rules.txt"
 const greeting = """
@@ -27,7 +25,7 @@ const greeting = """
   """
 
 pub const options: listener.Options = listener.Options {
-  idle_timeout: patience,
+  idle_timeout: transport.patience,
   shutdown_timeout: 4s,
   files_per_connection: 0,
   memory_per_connection: 256 << 10,  // A player takes 40 KB, and a flood of lines up to 160 KB.
@@ -90,31 +88,33 @@ fn prompt_for(id: PlayerId) -> Prompt? {
 
 fn early_lines(id: PlayerId) -> Size? { shared_state.read(Shared, state => state.early_lines(id)) }
 
+// Each round handles one line, or one wake for news or an alarm. The order of its steps matters.
 fn converse(edit connection: listener.Connection, id: PlayerId) {
-  send(edit connection, id, greeting)
+  transport.send(edit connection, id, greeting)
 
-  var is_staying = true, unsent = ""
-  while is_staying {
-    // The timer goes by the time before looking for a line, however long the server is then held
-    // up. So a line that came in time is obeyed first, and a flood only gets that one line.
+  var held_replies = ""
+  loop {
+    // The clock is checked after the line is obeyed, and goes by the time before looking for it,
+    // however long the server is then held up. So a move that came in time counts, and a flood of
+    // other lines only gets one more.
     looked_at = Clock.monotonic()
-    typed = next_line(edit connection, id, looked_at)
-    is_staying = if typed is some(line) { obey_unless_dismissed(id, line) } else { true }
-    if is_staying {
-      alarms.check(id, looked_at)
-      is_staying = not is_dismissed(id)
-    }
+    typed = transport.next_line(edit connection, id, looked_at)
+    if typed is some(line) and not obey_unless_dismissed(id, line) { break }
+    alarms.check(id, looked_at)
+    if is_dismissed(id) { break }
 
-    // This comes before any reply, so that a line which answers the computer's move isn't counted.
-    if is_staying and early_lines(id) is none and read_ahead(edit connection, max_read_ahead) {
-      count = connection.buffered().count(byte => byte == '\n')
-      shared_state.change(Shared, (state, tx) => state.set_early_lines(edit tx, id, count))
-    }
+    // Replies go last, so that a line which answers the computer's move isn't counted as early.
+    count_early_lines(edit connection, id)
+    transport.send_or_hold(edit connection, id, edit held_replies)
+  }
 
-    unsent.add(shared_state.change(Shared, (state, _) => state.take_output(id)))
-    if not is_staying or not has_next_line(connection) or unsent.size >= max_unsent {
-      send(edit connection, id, replace(edit unsent, ""))
-    }
+  transport.send_last(edit connection, id, held_replies)
+}
+
+fn count_early_lines(edit connection: listener.Connection, id: PlayerId) {
+  if early_lines(id) is none and transport.read_ahead(edit connection, max_read_ahead) {
+    count = connection.buffered().count(byte => byte == '\n')
+    shared_state.change(Shared, (state, tx) => state.set_early_lines(edit tx, id, count))
   }
 }
 
@@ -126,60 +126,6 @@ fn obey_unless_dismissed(id: PlayerId, line: [u8]) -> Bool {
 }
 
 fn is_dismissed(id: PlayerId) -> Bool { shared_state.read(Shared, state => state.is_dismissed(id)) }
-
-fn has_next_line(connection: listener.Connection) -> Bool {
-  connection.buffered().first_items(max_line_size + 1).has('\n')
-}
-
-// A player's time runs out with their lines unread only if their connection is full. To know that,
-// this starts with a write that never waits, where connection.send may wait for a busy server too.
-fn send(edit connection: listener.Connection, id: PlayerId, text: [u8]) {
-  sent = if Net.write_some(connection.socket, text) is :sent(count) { count } else { 0 }
-  if sent == text.size { return }
-  tasks.cancel_when(
-    () => {
-      connection.send(text[sent..])
-      connection.flush()
-    },
-    () => alarms.check_without_reader(id),
-  )
-}
-
-// Buffers the input that has arrived, and returns false if it stopped at `limit` with more to come.
-fn read_ahead(edit connection: listener.Connection, limit: Int) -> Bool {
-  while Net.peek(connection.socket) is :has_input {
-    if connection.buffered_size() >= limit { return false }
-
-    // The lines before the end of the input still have to be obeyed.
-    connection.fill_buffer() catch :closed { break }
-  }
-
-  true
-}
-
-// Returns none if there's something to tell the player, or their alarm is due, before they've typed
-// a line. If it's due already, any line that has reached the server by `now` is returned.
-fn next_line(edit connection: listener.Connection, id: PlayerId, now: MonotonicTime) -> List<u8>? {
-  connection.mark_idle()  // A shutdown doesn't wait for a connection that is between commands.
-
-  // An idle player gets no more news. Their time counts from now, where read_line_or would count it
-  // from their last line, which may have come long before their game ended.
-  if shared_state.read(Shared, state => state.is_idle(id) and not state.has_output(id)) {
-    connection.idle_timeout = patience
-    return connection.read_line(max_line_size)
-  }
-
-  // Only the lobby's timers limit a turn or a wait, even in the middle of a line. A read_timeout
-  // would drop a player who had begun to type while their rival was thinking.
-  connection.idle_timeout = forever
-  if alarms.is_due(id, now) { _ = read_ahead(edit connection, max_line_size + "\r\n".size) }
-  connection.read_line_or(
-    max_line_size,
-    lobby.attention_signal(id),
-    () => shared_state.read(Shared, state => state.has_output(id))
-      or alarms.is_due(id, Clock.monotonic()),
-  )
-}
 
 // Returns false if the player has quit.
 fn answer(edit state: Lobby, edit tx: Tx, id: PlayerId, line: [u8], now: MonotonicTime) -> Bool {
