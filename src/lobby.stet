@@ -4,6 +4,7 @@ import shared_state { SharedState, Table, Tx, Visitor }
 import tasks
 import ./computer { Level }
 import ./deal { Deal }
+import ./early { EarlyLines }
 import ./game { Game, Move, Refusal, View }
 import ./grid { Piece }
 import ./report
@@ -18,7 +19,6 @@ const one_minute_left = "One minute left.\n"
 const output_added = tasks.Notify.new()
 const timer_set = tasks.Notify.new()
 const solo_started = tasks.Notify.new()
-const lines_counted = tasks.Notify.new()
 
 pub shared port Shared = SharedState<Lobby>
 
@@ -35,9 +35,7 @@ data Player { place: Place = :idle, outbox: Text = "", is_dismissed: Bool = fals
 // `warning` is when to tell the player that a minute is left, if that has yet to be done.
 data Timer { deadline: MonotonicTime, warning: MonotonicTime? = none }
 
-// `early_lines` is how many lines its rival finished before its move, and has yet to have answered.
-// That's none until they've been counted, and meanwhile any line may be early.
-data Computer { level: Level, early_lines: Size? = 0 }
+data Computer { level: Level, rivals_early_lines: EarlyLines = early.no_lines }
 
 // All that a computer is given to choose a move by.
 pub data Prompt { level: Level, view: View }
@@ -75,9 +73,6 @@ pub fn attention_signal(id: PlayerId) -> tasks.Notify { output_added.derive(id.n
 // Wakes the tasks that watch a player's timer when it's set. For a computer, that includes the one
 // that takes its turns, since a new timer means that it's to move.
 pub fn timer_signal(id: PlayerId) -> tasks.Notify { timer_set.derive(id.number) }
-
-// Wakes a computer when its rival's early lines have been counted.
-pub fn count_signal(id: PlayerId) -> tasks.Notify { lines_counted.derive(id.number) }
 
 // Wakes the task that runs a player's computer rivals when they start a game against one.
 pub fn solo_signal(id: PlayerId) -> tasks.Notify { solo_started.derive(id.number) }
@@ -185,38 +180,33 @@ pub fn Lobby.computer_against(self, id: PlayerId) -> PlayerId? {
   if @computers.has(seat.rival) { seat.rival } else { none }
 }
 
-// How many of the player's next lines were finished before their computer rival's move, if known.
-pub fn Lobby.early_lines(self, id: PlayerId) -> Size? {
-  rival = @computer_against(id) else return 0
-  @computers.at(rival).early_lines
+// Whether the player's rival is a computer, and it's that one's turn.
+pub fn Lobby.is_computer_to_move(self, id: PlayerId) -> Bool {
+  @computer_against(id) is some(rival) and @is_to_move(rival)
 }
 
-pub fn Lobby.set_early_lines(edit self, edit tx: Tx, id: PlayerId, count: Size) {
-  claim identical(self, Lobby { ..old self, computers: @computers })
+// In a game, only the player to move has a timer.
+fn Lobby.is_to_move(self, id: PlayerId) -> Bool { @timers.has(id) }
+
+// This is only stored here, and early.stet has its rules. No line is early against a person.
+pub fn Lobby.early_lines(self, id: PlayerId) -> EarlyLines {
+  rival = @computer_against(id) else return early.no_lines
+  @computers.at(rival).rivals_early_lines
+}
+
+// Does nothing if the player's game against the computer has ended.
+pub fn Lobby.set_early_lines(edit self, id: PlayerId, lines: EarlyLines) {
+  claim @has_only_changed_computers(old self)
 
   rival = @computer_against(id) else return
-  @computers.at_to_edit(rival).early_lines = count
-  tx.wake_all(count_signal(rival))
+  @computers.at_to_edit(rival).rivals_early_lines = lines
 }
 
-// Follows each line that's answered. While a computer is to move, more may be arriving.
-pub fn Lobby.count_off_line(edit self, id: PlayerId) {
-  claim identical(self, Lobby { ..old self, computers: @computers })
-
-  rival = @computer_against(id) else return
-  edit seated = @computers.at_to_edit(rival)
-  if @timers.has(rival) {
-    seated.early_lines = none
-  } else if seated.early_lines is some(count) and count > 0 {
-    seated.early_lines = count - 1
-  }
-}
-
-pub fn Lobby.refuse_as_early(edit self, edit tx: Tx, id: PlayerId) {
+pub fn Lobby.refuse_out_of_turn(edit self, edit tx: Tx, id: PlayerId) {
   claim (old self).seat_of(id) is some(own)
     and @has_only_told(old self, id, excuse_for(own.trade, :not_your_turn))
 
-  :playing(seat) = @players.at(id).place else panic("only a player in a game has early lines")
+  :playing(seat) = @players.at(id).place else panic("only a player in a game has turns")
   @refuse(edit tx, id, report.refusal(seat.trade, :not_your_turn))
 }
 

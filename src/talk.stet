@@ -8,13 +8,12 @@ import server/listener
 import ./alarms
 import ./command
 import ./computer
+import ./early
 import ./lobby { Lobby, PlayerId, Prompt, Shared }
 import ./transport
 
 part proofs/talk
 
-const max_read_ahead = 64 << 10  // how much is read in order to count the early lines
-const max_courtesy = 250ms       // how long a computer puts off its move while those are answered
 const help: Str = embed "help.txt"
 const rules: Str = embed "rules.txt"
 const greeting = """
@@ -69,11 +68,9 @@ fn computer_against(id: PlayerId) -> PlayerId? {
 // The computer thinks on another thread, so that it holds up nobody.
 fn take_turns(id: PlayerId, rival: PlayerId) {
   while lobby.timer_signal(id).wait_for_item(() => prompt_for(id)) is :ok(prompt) {
-    latest = Clock.monotonic() + max_courtesy
+    prompted_at = Clock.monotonic()
     move = cores.compute(() => computer.choose_move(prompt.level, prompt.view)) else return
-
-    // Early moves are refused either way, but that reads better before "Your turn" than after it.
-    _ = lobby.count_signal(id).wait_until(latest - Clock.monotonic(), () => early_lines(rival) == 0)
+    early.wait_for_answers(rival, prompted_at)
     if tasks.is_canceled() { return }
     shared_state.change(
       Shared,
@@ -85,8 +82,6 @@ fn take_turns(id: PlayerId, rival: PlayerId) {
 fn prompt_for(id: PlayerId) -> Prompt? {
   shared_state.read(Shared, state => state.prompt_for(id, Clock.monotonic()))
 }
-
-fn early_lines(id: PlayerId) -> Size? { shared_state.read(Shared, state => state.early_lines(id)) }
 
 // Each round handles one line, or one wake for news or an alarm. The order of its steps matters.
 fn converse(edit connection: listener.Connection, id: PlayerId) {
@@ -104,66 +99,28 @@ fn converse(edit connection: listener.Connection, id: PlayerId) {
     if is_dismissed(id) { break }
 
     // Replies go last, so that a line which answers the computer's move isn't counted as early.
-    count_early_lines(edit connection, id)
+    early.count_arrived(edit connection, id)
     transport.send_or_hold(edit connection, id, edit held_replies)
   }
 
   transport.send_last(edit connection, id, held_replies)
 }
 
-fn count_early_lines(edit connection: listener.Connection, id: PlayerId) {
-  if early_lines(id) is none and transport.read_ahead(edit connection, max_read_ahead) {
-    count = connection.buffered().count(byte => byte == '\n')
-    shared_state.change(Shared, (state, tx) => state.set_early_lines(edit tx, id, count))
-  }
-}
-
 // Returns false if the player has quit, or was dismissed while their connection was full.
 fn obey_unless_dismissed(id: PlayerId, line: [u8]) -> Bool {
   shared_state.change(Shared, (state, tx) => {
-    not state.is_dismissed(id) and answer(edit state, edit tx, id, line, Clock.monotonic())
+    not state.is_dismissed(id) and obey(edit state, edit tx, id, line, Clock.monotonic())
   })
 }
 
 fn is_dismissed(id: PlayerId) -> Bool { shared_state.read(Shared, state => state.is_dismissed(id)) }
 
-// Returns false if the player has quit.
-fn answer(edit state: Lobby, edit tx: Tx, id: PlayerId, line: [u8], now: MonotonicTime) -> Bool {
-  // An early piece, pass or try changes no game, seat or clock, whoever's turn it is by now.
-  claim if (old state).early_lines(id) returns early
-      and early != 0
-      and command.parse(line) returns :play(:lay(_) | :pass) | :try_piece(_) {
-    state.has_only_answered(old state, id)
-  }
-
-  // If a line leaves the computer to move, whatever follows is early until it has been counted.
-  claim if state.is_waiting_for_computer(id) { state.early_lines(id) is none }
-
-  is_staying = obey(edit state, edit tx, id, line, state.early_lines(id) != 0, now)
-  state.count_off_line(id)
-  is_staying
-}
-
 // Returns false if the player has quit. A line that isn't a command doesn't end the connection,
 // since a typo would then lose the game. The listener turns away browsers by itself.
-fn obey(
-  edit state: Lobby,
-  edit tx: Tx,
-  id: PlayerId,
-  line: [u8],
-  is_early: Bool,
-  now: MonotonicTime,
-) -> Bool {
+fn obey(edit state: Lobby, edit tx: Tx, id: PlayerId, line: [u8], now: MonotonicTime) -> Bool {
   // Nothing that's typed in a game touches anyone's clock, but for a move that's accepted.
   claim if (old state).is_playing(id) and not state.has_timers_of(old state) {
     command.parse(line) returns :play(move) and (old state).accepts(id, move)
-  }
-
-  // Nor does an early piece or pass do anything but get an answer.
-  claim if (old state).is_playing(id)
-      and is_early
-      and command.parse(line) returns :play(:lay(_) | :pass) {
-    state.has_only_answered(old state, id)
   }
 
   // A try in a game changes no game, seat or clock, and nobody else is told of it.
@@ -171,25 +128,40 @@ fn obey(
     state.has_only_answered(old state, id)
   }
 
+  // The same goes for an early piece, pass or try, whoever's turn it is by now.
+  claim if (old state).early_lines(id) returns lines
+      and lines is not :counted(0)
+      and command.parse(line) returns :play(:lay(_) | :pass) | :try_piece(_) {
+    state.has_only_answered(old state, id)
+  }
+
+  // If a line leaves the computer to move, whatever follows is early until it has been counted.
+  claim if state.is_waiting_for_computer(id) { state.early_lines(id) is :uncounted }
+
   state.restart_wait(edit tx, id, now)
-  request = command.parse(line) catch mistake {
+  var is_staying = true
+  {
+    request = command.parse(line)
+    match request {
+      _ if early.is_out_of_turn(state, id, request) => state.refuse_out_of_turn(edit tx, id)
+      :join(room) => state.join(edit tx, id, room, now)
+      :solo(trade, level) => state.solo(edit tx, id, trade, level, now)
+      :play(move) => state.play(edit tx, id, move, now)
+      :try_piece(piece) => state.try_piece(edit tx, id, piece)
+      :look => state.look(edit tx, id)
+      :help => state.tell(edit tx, id, help)
+      :rules => state.tell(edit tx, id, rules)
+      :quit => {
+        state.tell(edit tx, id, "Goodbye.\n")
+        is_staying = false
+      }
+    }
+  } catch mistake {
     state.refuse(edit tx, id, mistake.message)
-    return true
   }
 
-  match request {
-    :join(room) => state.join(edit tx, id, room, now)
-    :solo(trade, level) => state.solo(edit tx, id, trade, level, now)
-    :play(:lay(_) | :pass) | :try_piece(_) if is_early => state.refuse_as_early(edit tx, id)
-    :play(move) => state.play(edit tx, id, move, now)
-    :try_piece(piece) => state.try_piece(edit tx, id, piece)
-    :look => state.look(edit tx, id)
-    :help => state.tell(edit tx, id, help)
-    :rules => state.tell(edit tx, id, rules)
-    :quit => state.tell(edit tx, id, "Goodbye.\n")
-  }
-
-  request is not :quit
+  early.after_line(edit state, id)
+  is_staying
 }
 
 // The listener calls this whenever a connection ends, unless handle_connection returned normally.

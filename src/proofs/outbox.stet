@@ -26,6 +26,10 @@ pub spec fn Lobby.has_only_answered(self, earlier: Lobby, id: PlayerId) -> Bool 
     }
 }
 
+pub spec fn Lobby.has_only_changed_computers(self, earlier: Lobby) -> Bool {
+  identical(self, Lobby { ..earlier, computers: @computers })
+}
+
 spec fn Lobby.keeps_games_except(self, earlier: Lobby, changed: PlayerId?) -> Bool {
   every key: PlayerId {
     key == changed or identical(@games.get(key), earlier.games.get(key))

@@ -13,17 +13,18 @@ pub fn no_line_reveals_a_job(
   rival: PlayerId,
   sender: PlayerId,
   line: [u8],
-  is_early: Bool,
   now: MonotonicTime,
 ) fails nothing {
   proved require a.is_twin_of(b, viewer, rival), sender == viewer or sender == rival
+  proved require (a.early_lines(sender) is :counted(0)) == (b.early_lines(sender) is :counted(0))
   claim if a.may_be_twin_of(b, viewer) { a.is_twin_of(b, viewer, rival) }
 
   spec earlier_a = a
   spec earlier_b = b
+  spec is_early = a.early_lines(sender) is not :counted(0)
   proof lobby.twins_get_the_same_screen(a, b, viewer, rival)
-  _ = obey(edit a, edit tx, sender, line, is_early, now)
-  _ = obey(edit b, edit tx, sender, line, is_early, now)
+  _ = obey(edit a, edit tx, sender, line, now)
+  _ = obey(edit b, edit tx, sender, line, now)
   prove if command.parse(line) fails _ { a.is_twin_of(b, viewer, rival) }
   prove if command.parse(line) returns :help | :rules | :quit { a.is_twin_of(b, viewer, rival) }
   prove if command.parse(line) returns :join(_) { a.is_twin_of(b, viewer, rival) }
