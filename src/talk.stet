@@ -1,21 +1,15 @@
-// Handles one connection: it reads each line, sends what the player has to be told, keeps their
-// time, and runs any computer that they're playing.
-import cores
+// Handles one connection, from its greeting to its goodbye.
 import net
-import shared_state { Tx }
+import shared_state
 import tasks
 import server/listener
 import ./alarms
-import ./command
-import ./computer
+import ./dispatch
 import ./early
-import ./lobby { Lobby, PlayerId, Prompt, Shared }
+import ./lobby { PlayerId, Shared }
+import ./solo
 import ./transport
 
-part proofs/talk
-
-const help: Str = embed "help.txt"
-const rules: Str = embed "rules.txt"
 const greeting = """
   Welcome to Pipes and Wires.
   Type "join" to play, "solo" to play the computer, "rules" to learn how, or
@@ -45,42 +39,9 @@ pub fn handle_connection(edit connection: listener.Connection) {
   tasks.cancel_when(
     () => converse(edit connection, presence.id),
     () => {
-      _ = tasks.all(() => alarms.wake_reader(presence.id), () => run_computers(presence.id))
+      _ = tasks.all(() => alarms.wake_reader(presence.id), () => solo.run_computers(presence.id))
     },
   )
-}
-
-// Runs each computer that the player takes on, until its game ends.
-fn run_computers(id: PlayerId) {
-  while lobby.solo_signal(id).wait_for_item(() => computer_against(id)) is :ok(rival) {
-    _ = tasks.race(
-      () => lobby.attention_signal(rival).wait_until(() => computer_against(id) != rival),
-      () => alarms.check_without_reader(rival),
-      () => take_turns(rival, id),
-    )
-  }
-}
-
-fn computer_against(id: PlayerId) -> PlayerId? {
-  shared_state.read(Shared, state => state.computer_against(id))
-}
-
-// The computer thinks on another thread, so that it holds up nobody.
-fn take_turns(id: PlayerId, rival: PlayerId) {
-  while lobby.timer_signal(id).wait_for_item(() => prompt_for(id)) is :ok(prompt) {
-    prompted_at = Clock.monotonic()
-    move = cores.compute(() => computer.choose_move(prompt.level, prompt.view)) else return
-    early.wait_for_answers(rival, prompted_at)
-    if tasks.is_canceled() { return }
-    shared_state.change(
-      Shared,
-      (state, tx) => state.play_for_computer(edit tx, id, move, Clock.monotonic()),
-    )
-  }
-}
-
-fn prompt_for(id: PlayerId) -> Prompt? {
-  shared_state.read(Shared, state => state.prompt_for(id, Clock.monotonic()))
 }
 
 // Each round handles one line, or one wake for news or an alarm. The order of its steps matters.
@@ -109,60 +70,11 @@ fn converse(edit connection: listener.Connection, id: PlayerId) {
 // Returns false if the player has quit, or was dismissed while their connection was full.
 fn obey_unless_dismissed(id: PlayerId, line: [u8]) -> Bool {
   shared_state.change(Shared, (state, tx) => {
-    not state.is_dismissed(id) and obey(edit state, edit tx, id, line, Clock.monotonic())
+    not state.is_dismissed(id) and dispatch.obey(edit state, edit tx, id, line, Clock.monotonic())
   })
 }
 
 fn is_dismissed(id: PlayerId) -> Bool { shared_state.read(Shared, state => state.is_dismissed(id)) }
-
-// Returns false if the player has quit. A line that isn't a command doesn't end the connection,
-// since a typo would then lose the game. The listener turns away browsers by itself.
-fn obey(edit state: Lobby, edit tx: Tx, id: PlayerId, line: [u8], now: MonotonicTime) -> Bool {
-  // Nothing that's typed in a game touches anyone's clock, but for a move that's accepted.
-  claim if (old state).is_playing(id) and not state.has_timers_of(old state) {
-    command.parse(line) returns :play(move) and (old state).accepts(id, move)
-  }
-
-  // A try in a game changes no game, seat or clock, and nobody else is told of it.
-  claim if (old state).is_playing(id) and command.parse(line) returns :try_piece(_) {
-    state.has_only_answered(old state, id)
-  }
-
-  // The same goes for an early piece, pass or try, whoever's turn it is by now.
-  claim if (old state).early_lines(id) returns lines
-      and lines is not :counted(0)
-      and command.parse(line) returns :play(:lay(_) | :pass) | :try_piece(_) {
-    state.has_only_answered(old state, id)
-  }
-
-  // If a line leaves the computer to move, whatever follows is early until it has been counted.
-  claim if state.is_waiting_for_computer(id) { state.early_lines(id) is :uncounted }
-
-  state.restart_wait(edit tx, id, now)
-  var is_staying = true
-  {
-    request = command.parse(line)
-    match request {
-      _ if early.is_out_of_turn(state, id, request) => state.refuse_out_of_turn(edit tx, id)
-      :join(room) => state.join(edit tx, id, room, now)
-      :solo(trade, level) => state.solo(edit tx, id, trade, level, now)
-      :play(move) => state.play(edit tx, id, move, now)
-      :try_piece(piece) => state.try_piece(edit tx, id, piece)
-      :look => state.look(edit tx, id)
-      :help => state.tell(edit tx, id, help)
-      :rules => state.tell(edit tx, id, rules)
-      :quit => {
-        state.tell(edit tx, id, "Goodbye.\n")
-        is_staying = false
-      }
-    }
-  } catch mistake {
-    state.refuse(edit tx, id, mistake.message)
-  }
-
-  early.after_line(edit state, id)
-  is_staying
-}
 
 // The listener calls this whenever a connection ends, unless handle_connection returned normally.
 pub fn send_goodbye(socket: net.Conn, reason: listener.EndReason) {

@@ -1,5 +1,5 @@
 // The secrecy of jobs, from the line that's typed to the text that's sent.
-part of talk
+part of dispatch
 
 // Whatever line either player types, the viewer is told the same, whichever of the rival's
 // unfinished fixtures are jobs. The lobbies are then twins again, so this holds for every line
