@@ -1,6 +1,67 @@
 # Pipes and Wires
 
-A TCP server on which a plumber and an electrician duel for the few holes that each stud of one wall can bear. The plumber joins sinks to the drain by pipes that never climb. The electrician joins outlets to the panel without passing beneath a pipe joint. Each has three secret jobs, and may spend a turn on cutting off the other's.
+Pipes and Wires is a game for two that's played in a terminal, and this program is its server. A plumber and an electrician share one wall of a house, and compete for the few holes that its wooden posts, called studs, can bear. The plumber joins sinks to the drain with pipes, and the electrician joins outlets to the panel with wires. Each has three secret jobs, and may spend a turn on cutting off the other's.
+
+You can play a friend, a stranger or the computer. Many games can run at once, and nothing is saved.
+
+## Your first game
+Build the server and start it. `--seed 1` deals every game the same wall and jobs, so that yours matches this page. Leave it out to get a new deal each time.
+
+    stet build
+    tmp/main --listen 127.0.0.1:9000 --seed 1
+
+In a second terminal, which has to show UTF-8, connect with any line-by-line client:
+
+    nc 127.0.0.1 9000
+
+You're greeted. Type `solo` to play the computer, and this comes back:
+
+```
+              0/2             0/2             0/3             0/2
+   A   B   C   D   E   F   G   H   I   J   K   L   M   N   O   P   Q   R   S
+7  ·   ·   ·  ░░░  ·   ·   ·  ░░░  ·   P   ·  ░░░  ·   ·   ·  ░░░  ·   ·   · 7
+              ░░░             ░░░             ░░░             ░░░
+6  ·   ·   S  ░░░  ·   ·   ·  ░░░  ·   ·   ·  ░░░  ·   ·   ·  ░░░  ·   ·  [S]6
+              ░░░             ░░░             ░░░             ░░░
+5  ·   ·   ·  ░░░  ·   S   S  ░░░  ·   ·   ·  ░░░ [S]  ·   ·  ░░░  ·   ·   · 5
+              ░░░             ░░░             ░░░             ░░░
+4  ·   ·   ·  ░░░  ·   ·   ·  ░░░  ·   ·   ·  ░░░  ·   ·  [S] ░░░  ·   ·   O 4
+              ░░░             ░░░             ░░░             ░░░
+3  O   ·   ·  ░░░  ·   ·   ·  ░░░  ·   ·   ·  ░░░  O   O   ·  ░░░  ·   ·   · 3
+              ░░░             ░░░             ░░░             ░░░
+2  ·   ·   ·  ░░░  ·   O   O  ░░░  ·   ·   ·  ░░░  ·   ·   ·  ░░░  ·   ·   · 2
+              ░░░             ░░░             ░░░             ░░░
+1  ·   ·   ·  ░░░  ·   ·   ·  ░░░  ·   D   ·  ░░░  ·   ·   ·  ░░░  ·   ·   · 1
+   A   B   C   D   E   F   G   H   I   J   K   L   M   N   O   P   Q   R   S
+S sink  D drain  ══ pipe   O outlet  P panel  ── wire   : under a joint
+
+You are the plumber. Join the sinks in [brackets] to the drain at J1.
+To lay a piece, name its ends, as in "lay J1 G1".
+Your rival is the computer, playing as an apprentice.
+You have 300 seconds for each turn.
+Your jobs: M5 for 2 (open), O4 for 2 (open), S6 for 3 (open).
+Score: you 0, the electrician 0.
+Your turn.
+```
+
+A spot is named by its column and its row, so the drain is at J1. The shaded columns are the studs, and `0/2` means that a stud has no holes yet and can bear two. Your jobs are the three sinks in brackets.
+
+Now type these lines, waiting for the answer to each. Every move draws the wall again, and the table gives the news that's under it.
+
+| You type | What comes back |
+|-|-|
+| `J1 M1` | `You laid pipe from J1 to M1.` `The electrician laid wire from J7 to J4.` |
+| `M1 O1` | `You laid pipe from M1 to O1.` `The electrician laid wire from J4 to J3.` |
+| `M1 M4` | `Sorry, M3 belongs to the electrician.` |
+| `try O1 O4` | `You would lay pipe from O1 to O4.` `You would join the sink at O4, for 2 points.` |
+| `O1 O4` | `You laid pipe from O1 to O4.` `You joined the sink at O4, for 2 points!` `The electrician laid wire from J3 to M3.` `The electrician joined the outlet at M3, for 2 points!` |
+| `O4 R4` | `You laid pipe from O4 to R4.` `The electrician laid wire from J5 to I5.` |
+| `R4 R6` | `You laid pipe from R4 to R6.` `The electrician laid wire from I5 to I2.` |
+| `R6 S6` | `You laid pipe from R6 to S6.` `You joined the sink at S6, for 3 points!` `The electrician laid wire from I2 to F2.` `The electrician joined the outlet at F2, for 2 points!` |
+| `pass` | `You passed.` `The electrician passed.` `Score: you 5, the electrician 4.` `Game over: both players passed.` `You win.` |
+
+## Playing someone else
+Each of you connects and types `join`. The first is the plumber, and moves first. With `--seed 1`, suppose that you take turns to type `J1 J4`, `J7 M7`, `J4 M4`, `M7 P7`, `M4 P4`, `J7 G7` and `M4 M5`. The last of those finishes a sink and cuts off an outlet, and the electrician reads this:
 
 ```
               0/2             1/2             2/3             2/2
@@ -29,45 +90,51 @@ Score: you 0, the plumber 4.
 Your turn.
 ```
 
-## Playing
+## The rules
+On your turn you lay one piece, or pass. [The full rules](src/rules.txt) fit on one screen, and these are the main ones:
+- A piece is straight, is one to three steps long, and has an end on your own work, drain or panel.
+- Entering a stud drills a hole, and a stud only bears so many, whoever drills them.
+- A sink only counts if its whole path to the drain never rises.
+- A pipe has a joint wherever it turns or branches. No wire may be at or beneath a joint, so no joint may be made above a wire.
+- Only your jobs score. A job is lost once no legal route remains for it.
 
-    stet build
-    tmp/main --listen 127.0.0.1:9000
+A game ends when every job is done or lost, after two passes in a row, or after ten free turns: when a player has answered ten passes in a row with pieces, and none of those finished a job. The higher score then wins. A tie goes to whoever got there first, and it's a draw if nobody has scored. Resigning or losing your connection loses the game, whatever the score.
 
-Each player connects from a UTF-8 terminal with a line-by-line client, such as `nc 127.0.0.1 9000`, and types `join`. The first is the plumber, and moves first. Someone who is alone can type `solo`, and play the computer. Many games can run at once, and nothing is saved.
+A turn lasts 300 seconds, and the server's `--turn-seconds N` sets another length, from 2 to 3600. A player whose time runs out loses, whatever the score. If turns are longer than a minute, they're warned when one is left.
 
+## Commands
 | Command | What it does |
 |-|-|
 | `join`, `join ROOM` | Plays the next person to join, or a friend who names the same room |
 | `solo`, `solo electrician master` | Plays the computer. Your trade and its level are optional, in either order, and are otherwise `plumber` and `apprentice` |
-| `lay J1 J4`, or just `J1 J4` | Lays a straight piece of one to three steps, from your own work |
+| `lay J1 J4`, or just `J1 J4` | Lays a piece between those two spots |
 | `try J1 J4` | Shows what laying that piece would do, and lays nothing |
 | `pass`, `resign`, `quit` | Skips a turn, gives up the game, or leaves |
-| `look`, `help`, `rules` | Shows the wall, the commands, or [the full rules](src/rules.txt) |
+| `look`, `help`, `rules` | Shows the wall, the commands, or the full rules |
 
 On your turn you may try as many pieces as you like. Each starts from the real wall, your rival isn't told, and your clock keeps running. A try never says whether its piece would end the game, since that can depend on your rival's secret jobs.
 
-A game ends when every job is done or lost, after two passes in a row, or after ten free turns: when a player has answered ten passes in a row with pieces, and none of those finished a job. The score then decides, and it's a draw if nobody has scored. Resigning or losing your connection loses the game, whatever the score.
-
-A turn lasts 300 seconds, and `--turn-seconds N` sets another length, from 2 to 3600. A player whose time runs out loses, whatever the score. If turns are longer than a minute, they're warned when one is left. A move that reaches the server in time counts, however busy the server is, unless it's queued behind lines of your own whose answers haven't reached you. A busy server can't tell just when a line came, so it may also accept one that was late, and may be slow to announce that time ran out. Your turn starts when the move before it is accepted, so an overloaded server's delay in telling you comes out of your turn.
-
 Someone who is waiting to be joined is disconnected ten minutes after their last line. A client that keeps typing can still hold a place for as long as it likes.
 
-For practice, `--seed NUMBER` deals every game the same wall and jobs. The screen above is the electrician's with `--seed 1`, after `J1 J4`, `J7 M7`, `J4 M4`, `M7 P7`, `M4 P4`, `J7 G7` and `M4 M5`.
-
 ## The computer
-It plays by the same rules and the same clock as a person, and knows only what a person in its seat would be shown. It always answers the same play in the same way, so with `--seed` you can replay a game and try another idea.
-
-- The apprentice minds its own work, and takes the job that needs the fewest pieces.
+The computer plays by the same rules and the same clock as a person, and knows only what a person in its seat would be shown. Like a person's, its pieces may hint at its jobs. It always answers the same play in the same way, however busy the server is, so with `--seed NUMBER` you can replay a game and try another idea. It has two levels:
+- The apprentice minds its own work, and takes the open job that needs the fewest pieces.
 - The master also blocks you and guards its own routes. It guesses your jobs from where your work is heading, and ends the game if you pass while it leads.
-
-You can't type ahead of it. A piece, pass or try that arrives together with your accepted move, or with a `solo` in which the computer starts, is refused as out of turn. A line counts from when it's finished. There are two cases in which the server can't tell which came first:
-- A line that arrives separately, just before the computer moves, may be taken as coming after. So may the end of a long write that the network delivers in parts. That margin grows if the server is busy, or you've left its answers unread.
-- If over 64 KB of your lines are waiting when it becomes the computer's turn, all that you send counts as early until the server has less than that left to read.
 
 On seeds 1 to 100, playing each trade once, the master wins 156 of the 200 games against the apprentice: 74 as the plumber, and 82 as the electrician. test/run.stet plays those games.
 
+## Fine points of timing
+Your turn starts when the game does, or when the move before it is accepted. So an overloaded server's delay in telling you comes out of your turn.
+
+A move that reaches the server in time counts, however busy the server is, unless it's queued behind lines of your own whose answers haven't reached you. A busy server can't tell just when a line came, so it may also accept one that was late, and may be slow to announce that time ran out.
+
+You can't type ahead of the computer. A piece, pass or try that arrives before its move is refused as out of turn, though other commands are obeyed. A line counts from when it's finished. The refusal is certain for one that arrives together with your accepted move, or with a `solo` in which the computer starts. There are two cases in which the server can't tell which came first:
+- A line that arrives separately, just before the computer moves, may be taken as coming after. So may the end of a long write that the network delivers in parts. That margin grows if the server is busy, or you've left its answers unread.
+- If over 64 KB of your lines are waiting when it becomes the computer's turn, all that you send counts as early until the server has less than that left to read.
+
 ## What's proved
+`stet prove` shows that the rules in this section hold for every input, within the limits that the next section gives.
+
 The wall:
 - No stud ever has more holes than its allowance, which is two for an outer stud, and two or three for an inner one.
 - No wire is ever at or beneath a spot where a pipe turns or branches. Nobody's work touches their rival's fixtures, runs up a stud or shares a hole.
@@ -117,24 +184,45 @@ The computer:
 - That the computer moves at all, that the move which it chose is the one that's played, that its clock only runs on its own turn, and that each game gets a new computer, are only tested.
 
 ## What's only tested
+`stet test --scripts` tries the rest on chosen and random inputs, so a rare case could still be wrong.
+
+These are tested by calling the code:
 - Whole games are compared with a plain model, which has its own idea of legal pieces, lost jobs, scores, endings and winners.
-- Whole games are played twice over simulated connections, with other secret jobs, and a player has to be sent the same bytes until one ends.
-- Whole games are played with and without their tries, and a player has to be sent the same bytes, apart from the answers to their own tries.
-- Where the fixtures are, and which are jobs.
-- The apprentice's count of pieces, against a second way of counting, and against every series of up to two pieces. The master's blocking, guarding and strength.
-- Reading commands, a piece's shape, and drawing and wording a view, including the last screen and a try's. That `try` is refused in the same words as `lay`.
-- Pairing, leaving, players who act at once or at the last moment, the limits on waiting and on silence, the longest line, and shutting down.
-- Turns on a server that's held up at random times: a move that arrives in time counts, and no other line saves its player.
-- Counting the lines that arrive before the computer's move, with random writes, slow readers and a busy server, and that it still moves within a second.
-- On real sockets, 200 games at a time, turns that run out during a flood, moves and stalls while 1,000 others start games (or 3,000, in slow/), moves that are typed ahead of the computer's, twenty games against the master beside one between people, and a server that's full of players, of computers or of floods.
+- Deals are checked for where the fixtures are, and which of them are jobs.
+- The apprentice's count of pieces is compared with a second way of counting, and with every series of up to two pieces. The master's blocking and guarding are tried on chosen walls.
+- Tests check how commands are read, which shapes a piece may have, and how a view is drawn and worded, including the last screen and a try's.
+
+These are tested by running the whole server on a simulated network and clock:
+- Whole games are played twice, with other secret jobs, and a player has to be sent the same bytes until one ends.
+- Whole games are played with and without their tries, and a player has to be sent the same bytes, apart from the answers to their own tries. A `try` has to be refused in the same words as `lay`.
+- Players pair up, leave, and act at once or at the last moment. They also meet the limits on waiting, on silence and on a line's length, and a server that's shutting down.
+- The server is held up at random times. A move that arrives in time has to count, and no other line may save its player.
+- Lines are sent ahead of the computer's move, with random writes, slow readers and a busy server. They have to be counted as early, and the computer still has to move within a second.
+
+These are tested on the built server, over real sockets:
+- It plays 200 games at a time, and twenty games against the master beside one between people. The master's strength is measured there too.
+- Turns have to run out on time during a flood. While 1,000 others start games (or 3,000, in slow/), a prompt move has to count, and an unused turn has to run out.
+- Moves that are typed ahead of the computer's have to be refused, and a move has to be answered even if its player then stops sending.
+- Games have to finish on a server that's full of players, of computers or of floods.
 
 Indexes, ranges and the lobby's lookups are checked at run time. If one fails, that command is undone and its connection ends. A check that fails on the computer's move ends its rival's connection.
 
 ## The code
-In src/, from the bottom up:
+The game is in these modules of src/, from the bottom up:
 - `grid`, `work` and `wall` have the geometry, what has been laid, and what may be laid.
 - `path`, `route` and `job` decide whether a job is done or lost.
 - `deal` and `game` run one duel, and `drawing` and `report` show it to a player.
 - `computer` chooses a move, by asking `apprentice` or `master`. The master tries its ideas on a `sketch`, which is a fast copy of the wall that's made of `spots`.
-- `command`, `lobby`, `talk` and `main` are the server. The lobby holds the timers. In `talk`, the task that reads a player's lines also checks their timer, unless their connection is full. A second wakes it for that, and a third runs any computer that they're playing, which thinks on a helper thread.
-- proofs/ has their lemmas. The proof of secrecy runs through its `secrecy`, `outbox`, `lobby` and `talk`, in that order.
+
+The server is in these, from the top down:
+- `main` reads the options, and hands each connection to `talk`. Start with `converse` there, which is the loop that puts a connection's jobs in order.
+- `transport` reads lines and sends replies. `command` parses a line, and `dispatch` carries it out.
+- `alarms` decides when a player's timer is checked.
+- `solo` runs the computer, which thinks on a helper thread. `early` deals with lines that are typed ahead of its move.
+- `lobby` holds all that the connections share: the rooms, games, timers and outboxes.
+
+Claims stand beside the code that they're about, and src/proofs/ has their lemmas. The proof of secrecy runs through its `secrecy`, `outbox`, `lobby` and `dispatch`, in that order.
+
+A module's own tests are beside it, and share src/helpers.tests. Tests of the whole server are in src/scenes/, with a file for each subject. They start it through src/main.tests, and share src/scenes/helpers/. The scripts in test/ and slow/ run the built server.
+
+NOTES.md has the rules that must always hold, and the smaller ones that this page leaves out.
